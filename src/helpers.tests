@@ -1,6 +1,34 @@
 import big { Nat }
 import ./chance { Chance }
+import ./odds { Sprint }
 
 pub fn chance_of(favorable: u64, possible: u64) -> Chance {
   Chance { favorable: Nat.from_u64(favorable), possible: Nat.from_u64(possible) }
+}
+
+pub fn sprint(finished: u32, added: u32) -> Sprint { Sprint { finished, added } }
+
+// These are small enough for every future to be listed.
+pub type FewItems = u32 where it <= 6
+pub type ShortHistory = List<(FewItems, FewItems)> where 1 <= it.size <= 4
+pub type ShortHorizon = u32 where 1 <= it <= 5
+
+// The slow model. It plays out every future, one at a time, and counts those in which the items
+// finished catch up with the items wanted. Each pair in `past` is (finished, added).
+pub fn count_by_listing(past: [(FewItems, FewItems)], left: Int, ahead: Int) -> Int {
+  var favorable = 0
+  for future in 0..past.size.pow(ahead) {
+    var digits = future, done = 0, wanted = left, is_reached = left == 0
+    for _ in 0..ahead {
+      (finished, added) = past[digits % past.size]
+      digits /= past.size
+      done += finished
+      wanted += added
+      if done >= wanted { is_reached = true }
+    }
+
+    if is_reached { favorable += 1 }
+  }
+
+  favorable
 }

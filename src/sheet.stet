@@ -1,0 +1,67 @@
+// Reads a CSV file as a spreadsheet or a tracker exports it. Trackers repeat headings such as
+// "Labels", which `csv.named_reader` refuses, so the columns are looked up here.
+import csv
+import time { Date }
+import unicode
+
+// What's wrong with an input file, worded for the person who has to mend it.
+pub data Invalid { message: Text }
+
+pub type Row { line: Int, cells: Map<Text, Text> }
+
+// Columns are found by name, whatever their case or order, and any others are ignored.
+pub fn rows(text: Str, columns: [Str]) -> List<Row> {
+  var reader = csv.reader(text, csv.guess_separator(text))
+  if not next_row(edit reader) { return [] }
+  headings = reader.row.map(heading => unicode.name_key(heading))
+  positions = columns.map(column => find_column(headings, column))
+
+  var found = List<Row>()
+  while next_row(edit reader) {
+    if reader.row.size != headings.size {
+      fail invalid_line(reader.line, "expected {headings.size} cells, but found {reader.row.size}")
+    }
+
+    var cells = Map<Text, Text>()
+    for i, column in columns { cells[column] = unicode.trim(reader.row[positions[i]]) }
+    found.push(Row { line: reader.line, cells })
+  }
+
+  found
+}
+
+pub fn Row.invalid(self, problem: Str) -> Invalid { invalid_line(@line, problem) }
+
+pub fn Row.cell(self, column: Str) -> Text {
+  @cells.get(column) else panic("the column was passed to `rows`")
+}
+
+pub fn Row.count(self, column: Str) -> u32 {
+  if @cell(column).to_u64() is some(number) and u32.of(number) is some(count) { return count }
+  fail @invalid("{column} must be a whole number from 0 to {u32.max_value()}")
+}
+
+pub fn Row.date(self, column: Str) -> Date {
+  Date.parse(@cell(column)) else fail @invalid("{column} must be a date such as 2026-01-31")
+}
+
+// Skips rows with nothing in them, which a spreadsheet saves as ",,".
+fn next_row(edit reader: csv.Reader) -> Bool {
+  while (reader.next() catch e { fail invalid_line(e.line, "{e.kind.message()}") }) {
+    if not reader.row.all(cell => cell.is_blank()) { return true }
+  }
+
+  false
+}
+
+fn find_column(headings: [Text], column: Str) -> Int {
+  if headings.count(heading => heading == column) > 1 {
+    fail Invalid { message: "more than one column is named \"{column}\"" }
+  }
+
+  headings.find(column) else fail Invalid { message: "no column is named \"{column}\"" }
+}
+
+fn invalid_line(line: Int, problem: Str) -> Invalid {
+  Invalid { message: "line {line}: {problem}" }
+}

@@ -1,0 +1,22 @@
+// Puts the history and the backlog together.
+import ./backlog { Milestone }
+import ./chance { Chance }
+import ./history { History }
+import ./odds { Horizon }
+
+// `chances[i]` is the chance of reaching the milestone within i + 1 sprints.
+pub data Forecast { milestone: Milestone, chances: List<Chance> }
+
+pub fn for_milestones(
+  history: History,
+  milestones: [Milestone],
+  horizon: Horizon,
+) -> List<Forecast> {
+  items_left = milestones.map(milestone => milestone.items_left)
+  var forecasts = List<Forecast>()
+  for i, chances in take odds.chances(history.draws(), items_left, horizon) {
+    forecasts.push(Forecast { milestone: milestones[i], chances })
+  }
+
+  forecasts
+}

@@ -22,10 +22,15 @@ data Options {
 }
 
 type Command =
-  | forecast(sprints: cli.File, backlog: cli.File, Levels)  // print the dates to promise
+  | forecast(sprints: cli.File, backlog: cli.File, Levels)   // print the dates to promise
+  | chances(sprints: cli.File, backlog: cli.File, Notation)  // print the chances by each sprint
 
 data Levels {
   confidence: List<Confidence> = [50, 85, 95],  // a confidence level, in place of 50, 85 and 95
+}
+
+data Notation {
+  exact: Bool,  // print fractions in place of percentages
 }
 
 Options is cli.Cli { command as "COMMAND" }
@@ -50,6 +55,11 @@ fn run(options: Options) -> Text {
       past = load_history(sprints_file, options)
       forecasts = forecast.for_milestones(past, load(backlog_file, backlog.parse), options.horizon)
       report.dates(past, forecasts, levels.in_order(), options.horizon)
+    }
+    :chances(sprints_file, backlog_file, notation) => {
+      past = load_history(sprints_file, options)
+      forecasts = forecast.for_milestones(past, load(backlog_file, backlog.parse), options.horizon)
+      report.chance_table(past, forecasts, options.horizon, notation.exact)
     }
   }
 }

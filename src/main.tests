@@ -1,5 +1,6 @@
 // These tests run the real main on a simulated machine.
 import server/scenarios { CommandResult, run_command, start_command, write_file }
+import ./helpers { ShortHistory, ShortHorizon, count_by_listing }
 
 // Each sprint is a coin toss between a gain of 2 items and none, so the odds can be checked by
 // hand.
@@ -50,6 +51,63 @@ test "chosen levels replace the usual ones, and are each shown once, in order" w
       Pilot          1      87.51%        4  2026-03-20  93.75%
       Pilot          1        100%        -  no promise  99.99%  at the horizon
       """)
+  })
+}
+
+test "chances prints every sprint, as percentages or as fractions" with scenarios {
+  with_tool(() => {
+    expect run_command("chances sprints backlog --horizon 4") == printed("""
+      History: 2 sprints of 14 days, to 2026-01-23
+      Horizon: 4 sprints, to 2026-03-20
+
+      Sprints  Date         Pilot  (whole backlog)
+            1  2026-02-06  50.00%            0.00%
+            2  2026-02-20  75.00%           25.00%
+            3  2026-03-06  87.50%           50.00%
+            4  2026-03-20  93.75%           68.75%
+      """)
+    expect run_command("chances sprints backlog --horizon 3 --exact") == printed("""
+      History: 2 sprints of 14 days, to 2026-01-23
+      Horizon: 3 sprints, to 2026-03-06
+
+      Sprints  Date        Pilot  (whole backlog)
+            1  2026-02-06    1/2              0/1
+            2  2026-02-20    3/4              1/4
+            3  2026-03-06    7/8              1/2
+      """)
+  })
+}
+
+type ItemCount = Int where 1 <= it <= 8
+type WholePercent = Int where 1 <= it <= 100
+
+// The sprints last a day, and start on January 1, so that a sprint's number gives its date.
+fn model_promise(past: ShortHistory, items: Int, level: Int, horizon: Int) -> Text {
+  for ahead in 1..=horizon {
+    units = count_by_listing(past, items, ahead) * 10_000 / past.size.pow(ahead)
+    if count_by_listing(past, items, ahead) * 100 >= level * past.size.pow(ahead) {
+      return "{ahead} 2026-01-0{past.size + ahead} {units / 100}.{(units % 100).zero_pad(2)}%"
+    }
+  }
+
+  "- no promise"
+}
+
+test "the printed promise matches a list of every future" (
+  past: ShortHistory,
+  items: ItemCount,
+  level: WholePercent,
+  horizon: ShortHorizon,
+) with scenarios {
+  var sprints = "ended,finished,added\n"
+  for i, (finished, added) in past { sprints.add("2026-01-0{i + 1},{finished},{added}\n") }
+
+  with_tool(() => {
+    write_file("sprints", sprints)
+    write_file("backlog", "item,milestone\n" + "a,M\n".repeat(items))
+    ran = run_command("forecast sprints backlog -c {level} --horizon {horizon} --sprint-days 1")
+    expect ran.stdout.lines()[4].words().list()[..6].join(" ")
+      == "M {items} {level}% {model_promise(past, items, level, horizon)}"
   })
 }
 

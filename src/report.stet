@@ -1,5 +1,5 @@
 // Lays out what the commands print.
-import unicode { format_table }
+import unicode { Align, format_table }
 import ./chance { Confidence }
 import ./forecast { Forecast }
 import ./history { History }
@@ -28,6 +28,33 @@ fn date_row(history: History, outlook: Forecast, level: Confidence) -> List<Text
       + ["-", "no promise", chances[chances.size - 1].percent_text(), "at the horizon"]
 
   start + ["{ahead}", "{history.future_end(ahead)}", chances[ahead - 1].percent_text()]
+}
+
+// One row for each sprint up to the horizon, and one column for each milestone.
+pub fn chance_table(
+  history: History,
+  forecasts: [Forecast],
+  horizon: Horizon,
+  as_fractions: Bool,
+) -> Text {
+  var titles: List<Text> = ["Sprints", "Date"], alignments: List<Align> = [:right, :left]
+  for outlook in forecasts {
+    titles.push(outlook.milestone.name)
+    alignments.push(:right)
+  }
+
+  var rows: List<List<Text>> = [titles]
+  for ahead in 1..=Int(horizon) {
+    var row: List<Text> = ["{ahead}", "{history.future_end(ahead)}"]
+    for outlook in forecasts {
+      by_then = outlook.chances[ahead - 1]
+      row.push(if as_fractions { by_then.fraction_text() } else { by_then.percent_text() })
+    }
+
+    rows.push(row)
+  }
+
+  heading(history, horizon) + format_table(rows, alignments)
 }
 
 fn heading(history: History, horizon: Horizon) -> Text {

@@ -1,4 +1,5 @@
 import big { Nat }
+import time { Date }
 import ./chance { Chance }
 import ./odds { Sprint }
 
@@ -7,6 +8,8 @@ pub fn chance_of(favorable: u64, possible: u64) -> Chance {
 }
 
 pub fn sprint(finished: u32, added: u32) -> Sprint { Sprint { finished, added } }
+
+pub fn day(text: Str) -> Date { Date.parse(text) else panic("the test gave a date") }
 
 // These are small enough for every future to be listed.
 pub type FewItems = u32 where it <= 6

@@ -1,0 +1,40 @@
+import ./helpers { day }
+
+fn read_rows(rows: Str) -> List<PastMilestone> {
+  sprints = history.parse("ended,finished,added\n2026-01-09,3,1\n2026-01-23,4,4\n", none)
+  parse("milestone,as_of,items_left,reached\n{rows}", sprints)
+}
+
+fn problem(rows: Str) -> Text {
+  _ = read_rows(rows) catch e { return e.message }
+  "accepted"
+}
+
+test "a milestone may be reached in the middle of a sprint, or still be open" {
+  found = read_rows("A,2026-01-09,5,2026-01-10\nB,2026-01-23,7,")
+  expect found.map(past => (past.milestone.items_left, past.as_of))
+    == [(5, day("2026-01-09")), (7, day("2026-01-23"))]
+  expect found[0].reached == day("2026-01-10")
+  expect found[1].reached is none
+}
+
+test "a milestone may be checked from several days, but from each only once" {
+  expect problem("A,2026-01-09,5,\nA,2026-01-23,5,") == "accepted"
+  expect problem("A,2026-01-09,5,\na,2026-01-09,6,")
+    == "line 3: this milestone is already listed as of 2026-01-09"
+}
+
+test "the dates have to fit the history" {
+  expect problem("A,{each("2025-12-26", "2026-01-10", "2026-02-06")},5,")
+    == "line 2: as_of must be a day on which a listed sprint ended"
+  expect problem("A,2026-01-09,5,2026-01-09") == "line 2: reached must be after as_of"
+  expect problem("A,2026-01-09,5,2026-01-23") == "accepted"
+  expect problem("A,2026-01-09,5,2026-01-24")
+    == "line 2: reached is after the last sprint: leave it blank until its sprint is listed"
+}
+
+test "there has to be something to check" {
+  expect problem("") == "there are no past milestones to check"
+  expect problem(",2026-01-09,5,") == "line 2: milestone can't be blank"
+  expect problem("A,2026-01-09,0,") == "line 2: with no items left, there was nothing to forecast"
+}

@@ -43,6 +43,12 @@ pub fn Chance.fraction_text(self) -> Text {
   "{quotient(@favorable, common)}/{quotient(@possible, common)}"
 }
 
+// This is for scores. A promise must never depend on a float.
+pub fn Chance.to_float(self) -> F64 {
+  @favorable.to_integer().divide_to_float(@possible.to_integer())
+    else panic("a chance is from 0 to 1")
+}
+
 fn quotient(dividend: Nat, divisor: Nat) -> Nat {
   (dividend.div_rem(divisor) else panic("there's always a possible future")).quotient
 }

@@ -17,6 +17,12 @@ pub fn History.draws(self) -> List<Sprint> { @sprints.map(sprint => sprint.count
 
 pub fn History.last_end(self) -> Date { @sprints[@sprints.size - 1].ended }
 
+// The history as it stood at the end of `day`, or none if no sprint had ended.
+pub fn History.as_of(self, day: Date) -> History? {
+  sprints = @sprints.filter(sprint => sprint.ended <= day)
+  if sprints.is_empty() { none } else { History { sprints, sprint_days: @sprint_days } }
+}
+
 // Returns the last day of a future sprint, where the next one is 1 ahead.
 pub fn History.future_end(self, ahead: Int) -> Date {
   days = ahead.checked_mul(@sprint_days) else fail BeyondCalendar {}

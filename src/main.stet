@@ -3,10 +3,12 @@ import cli
 import io
 import system
 import ./backlog
+import ./backtest
 import ./chance { Confidence }
 import ./forecast
 import ./history { BeyondCalendar, History, SprintDays }
 import ./odds { Horizon }
+import ./past_milestones
 import ./report
 import ./sheet { Invalid }
 
@@ -15,6 +17,7 @@ import ./sheet { Invalid }
 // The files are CSV, with these columns:
 //   SPRINTS  ended,finished,added
 //   BACKLOG  item,milestone
+//   PAST     milestone,as_of,items_left,reached
 data Options {
   horizon: Horizon = 26,     // how many sprints to look ahead
   sprint_days: SprintDays?,  // a sprint's length, needed if there's only one in SPRINTS
@@ -24,6 +27,7 @@ data Options {
 type Command =
   | forecast(sprints: cli.File, backlog: cli.File, Levels)   // print the dates to promise
   | chances(sprints: cli.File, backlog: cli.File, Notation)  // print the chances by each sprint
+  | check(sprints: cli.File, past: cli.File, Levels)         // score the method on past milestones
 
 data Levels {
   confidence: List<Confidence> = [50, 85, 95],  // a confidence level, in place of 50, 85 and 95
@@ -60,6 +64,12 @@ fn run(options: Options) -> Text {
       past = load_history(sprints_file, options)
       forecasts = forecast.for_milestones(past, load(backlog_file, backlog.parse), options.horizon)
       report.chance_table(past, forecasts, options.horizon, notation.exact)
+    }
+    :check(sprints_file, past_file, levels) => {
+      past = load_history(sprints_file, options)
+      milestones = load(past_file, text => past_milestones.parse(text, past))
+      replays = milestones.map(milestone => backtest.replay(past, milestone, options.horizon))
+      report.scorecard(past, replays, levels.in_order(), options.horizon)
     }
   }
 }

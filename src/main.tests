@@ -111,6 +111,53 @@ test "the printed promise matches a list of every future" (
   })
 }
 
+const past_header = "milestone,as_of,items_left,reached\n"
+
+test "check judges each promise by the history of its day" with scenarios {
+  with_tool(() => {
+    // With hindsight, the last sprint would give every one of these a chance.
+    write_file("sprints", "{coin_sprints}2026-02-06,99,0\n")
+    write_file(
+      "past",
+      "{past_header}A,2026-01-09,2,2026-01-24\nB,2026-01-23,2,2026-02-06\nC,2026-01-23,2,\nD,2026-01-23,9,\n",
+    )
+    expect run_command("check sprints past -c 50 -c 75 --horizon 3") == printed("""
+      History: 3 sprints of 14 days, to 2026-02-06
+      Horizon: 3 sprints from each forecast
+
+      Milestone  As of       History  Items  Reached     Error  50%                75%
+      A          2026-01-09        1      2  2026-01-24   1.00  2026-01-23 missed  2026-01-23 missed
+      B          2026-01-23        2      2  2026-02-06   0.33  2026-02-06 kept    2026-02-20 kept
+      C          2026-01-23        2      2  open         0.25  2026-02-06 missed  2026-02-20 pending
+      D          2026-01-23        2      9  open         0.00  no promise         no promise
+
+      Confidence  Kept  Missed  Pending  No promise  Share kept
+             50%     1       2        0           1      33.33%
+             75%     1       1        1           1      50.00%
+
+      Mean error: 0.39 sprints, over 4 forecasts
+      """)
+  })
+}
+
+test "check gives no score before any outcome is known" with scenarios {
+  with_tool(() => {
+    write_file("past", "{past_header}A,2026-01-23,2,\n")
+    expect run_command("check sprints past -c 50") == printed("""
+      History: 2 sprints of 14 days, to 2026-01-23
+      Horizon: 26 sprints from each forecast
+
+      Milestone  As of       History  Items  Reached  Error  50%
+      A          2026-01-23        2      2  open         -  2026-02-06 pending
+
+      Confidence  Kept  Missed  Pending  No promise  Share kept
+             50%     0       0        1           0           -
+
+      Mean error: no outcome is known yet
+      """)
+  })
+}
+
 test "a bad file is named" with scenarios {
   with_tool(() => {
     expect run_command("forecast sprints x") == refused("x: no such file or folder")

@@ -1,6 +1,8 @@
 // Lays out what the commands print.
+import time { Date }
 import unicode { Align, format_table }
-import ./chance { Confidence }
+import ./backtest { JudgedPromise, Replay }
+import ./chance { Confidence, Percent }
 import ./forecast { Forecast }
 import ./history { History }
 import ./odds { Horizon }
@@ -57,10 +59,79 @@ pub fn chance_table(
   heading(history, horizon) + format_table(rows, alignments)
 }
 
+// What became of each past forecast, and then the totals.
+pub fn scorecard(
+  history: History,
+  replays: [Replay],
+  levels: [Confidence],
+  horizon: Horizon,
+) -> Text {
+  last_recorded = history.last_end()
+  sections: List<Text> = [
+    history_line(history) + "Horizon: {sprints_text(horizon)} from each forecast\n",
+    replay_table(replays, levels, last_recorded),
+    level_table(replays, levels, last_recorded),
+    mean_error_line(replays.filter_map(replay => replay.error(last_recorded))),
+  ]
+
+  sections.join("\n")
+}
+
+fn replay_table(replays: [Replay], levels: [Confidence], last_recorded: Date) -> Text {
+  titles: List<Text> = ["Milestone", "As of", "History", "Items", "Reached", "Error"]
+  var rows: List<List<Text>> = [titles + levels.map(level_text)]
+  for replay in replays {
+    past = replay.past
+    facts: List<Text> = [
+      past.milestone.name,
+      "{past.as_of}",
+      "{replay.known.sprints.size}",
+      "{past.milestone.items_left}",
+      past.reached.map(day => "{day}") else "open",
+      replay.error(last_recorded)?.to_fixed(2) else "-",
+    ]
+
+    rows.push(facts + levels.map(level => promise_text(replay.judge(level, last_recorded))))
+  }
+
+  format_table(rows, [:left, :left, :right, :right, :left, :right])
+}
+
+fn promise_text(judged: JudgedPromise?) -> Text {
+  if judged is some(made) { "{made.date} {made.verdict.name}" } else { "no promise" }
+}
+
+fn level_table(replays: [Replay], levels: [Confidence], last_recorded: Date) -> Text {
+  var rows: List<List<Text>> = [
+    ["Confidence", "Kept", "Missed", "Pending", "No promise", "Share kept"],
+  ]
+  for level in levels {
+    verdicts = replays.filter_map(replay => replay.judge(level, last_recorded)?.verdict)
+    kept = verdicts.count(verdict => verdict is :kept)
+    missed = verdicts.count(verdict => verdict is :missed)
+    pending = verdicts.count(verdict => verdict is :pending)
+    unpromised = replays.size - verdicts.size
+    share =
+      Percent.from_ratio(100 * kept, kept + missed, :down).map(percent => "{percent}%") else "-"
+    rows.push([level_text(level), "{kept}", "{missed}", "{pending}", "{unpromised}", share])
+  }
+
+  format_table(rows, [Align.right; 6])
+}
+
+fn mean_error_line(errors: [F64]) -> Text {
+  if errors.is_empty() { return "Mean error: no outcome is known yet\n" }
+  mean = errors.sum() / F64(errors.size)
+  "Mean error: {mean.to_fixed(2)} sprints, over {errors.size.with_noun("forecast", "forecasts")}\n"
+}
+
 fn heading(history: History, horizon: Horizon) -> Text {
+  history_line(history) + "Horizon: {sprints_text(horizon)}, to {history.future_end(horizon)}\n\n"
+}
+
+fn history_line(history: History) -> Text {
   days = Int(history.sprint_days).with_noun("day", "days")
   "History: {sprints_text(history.sprints.size)} of {days}, to {history.last_end()}\n"
-    + "Horizon: {sprints_text(horizon)}, to {history.future_end(horizon)}\n\n"
 }
 
 fn sprints_text(count: Int) -> Text { count.with_noun("sprint", "sprints") }

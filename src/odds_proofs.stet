@@ -1,0 +1,152 @@
+// What follows from the definition of a forecast, and why the table of counts meets it.
+part of odds
+
+// Having more to do never improves the chance.
+pub proof fn more_work_is_never_likelier(past: [Sprint], less: Int, more: Int, ahead: Int) {
+  require less <= more
+  claim futures_reaching(past, more, ahead) <= futures_reaching(past, less, ahead)
+  decreases ahead
+
+  chance_is_a_share(past, more, ahead)
+  if less > 0 and ahead > 0 {
+    prove every drawn in past {
+      futures_after(past, drawn, more, ahead) <= futures_after(past, drawn, less, ahead)
+    } by {
+      more_work_is_never_likelier(past, left_after(drawn, less), left_after(drawn, more), ahead - 1)
+    }
+
+    sum_le(
+      past,
+      drawn => futures_reaching(past, left_after(drawn, more), ahead - 1),
+      drawn => futures_reaching(past, left_after(drawn, less), ahead - 1),
+    )
+  }
+}
+
+// Having one more sprint never worsens the chance. It makes `past.size` times as many futures.
+pub proof fn more_time_is_never_worse(past: [Sprint], left: Int, ahead: Int) {
+  require ahead >= 0
+  claim past.size * futures_reaching(past, left, ahead) <= futures_reaching(past, left, ahead + 1)
+  decreases ahead
+
+  chance_is_a_share(past, left, ahead + 1)
+  if left > 0 and ahead > 0 {
+    prove every drawn in past {
+      past.size * futures_after(past, drawn, left, ahead)
+        <= futures_after(past, drawn, left, ahead + 1)
+    } by {
+      more_time_is_never_worse(past, left_after(drawn, left), ahead - 1)
+    }
+
+    sum_scaled(
+      past,
+      past.size,
+      drawn => futures_reaching(past, left_after(drawn, left), ahead - 1),
+      drawn => past.size * futures_reaching(past, left_after(drawn, left), ahead - 1),
+    )
+    sum_le(
+      past,
+      drawn => past.size * futures_reaching(past, left_after(drawn, left), ahead - 1),
+      drawn => futures_reaching(past, left_after(drawn, left), ahead),
+    )
+  }
+}
+
+pub proof fn chance_is_a_share(past: [Sprint], left: Int, ahead: Int) {
+  claim 0 <= futures_reaching(past, left, ahead) <= power(past.size, ahead)
+  decreases ahead
+
+  big.power_is_nonnegative(past.size, ahead)
+  if left > 0 and ahead > 0 {
+    prove every drawn in past {
+      0 <= futures_after(past, drawn, left, ahead) <= power(past.size, ahead - 1)
+    } by {
+      chance_is_a_share(past, left_after(drawn, left), ahead - 1)
+    }
+
+    sum_bounds(
+      past,
+      drawn => futures_reaching(past, left_after(drawn, left), ahead - 1),
+      0,
+      power(past.size, ahead - 1),
+    )
+  }
+}
+
+// Those of the futures that start with `drawn`.
+spec fn futures_after(past: [Sprint], drawn: Sprint, left: Int, ahead: Int) -> Int {
+  futures_reaching(past, left_after(drawn, left), ahead - 1)
+}
+
+spec fn count_for(counts: Counts, left: Int) -> Int {
+  if left <= 0 { return counts.possible.value() }
+  if left <= counts.favorable.size { counts.favorable[left - 1].value() } else { 0 }
+}
+
+spec fn count_after_draw(counts: Counts, past: [Sprint], left: Int) -> Int {
+  past.sum(drawn => count_for(counts, left_after(drawn, left)))
+}
+
+spec fn follows(shorter: Counts, longer: Counts, past: [Sprint]) -> Bool {
+  longer.possible.value() == shorter.possible.value() * past.size
+    and every i, count in longer.favorable {
+      count.value() == count_after_draw(shorter, past, i + 1)
+    }
+}
+
+// True if these are the counts for `ahead` sprints, for every backlog up to `largest`.
+spec fn is_right(counts: Counts, past: [Sprint], ahead: Int, largest: Int) -> Bool {
+  counts.possible.value() == power(past.size, ahead) and every left: Int {
+    if left <= largest {
+      count_for(counts, left) == futures_reaching(past, left, ahead)
+    }
+  }
+}
+
+proof fn too_far_to_reach(past: [Sprint], left: Int, ahead: Int, best_gain: Int) {
+  require ahead >= 0, best_gain >= 0, left > ahead * best_gain
+  require every drawn in past { drawn.finished - drawn.added <= best_gain }
+  claim futures_reaching(past, left, ahead) == 0
+  decreases ahead
+
+  if ahead > 0 {
+    prove every drawn in past { futures_after(past, drawn, left, ahead) == 0 } by {
+      too_far_to_reach(past, left_after(drawn, left), ahead - 1, best_gain)
+    }
+
+    sum_bounds(past, drawn => futures_reaching(past, left_after(drawn, left), ahead - 1), 0, 0)
+  }
+}
+
+// Cutting the table short loses nothing.
+proof fn step_is_right(
+  shorter: Counts,
+  longer: Counts,
+  past: [Sprint],
+  ahead: Int,
+  largest: Int,
+  best_gain: Int,
+  worst_loss: Int,
+) {
+  require ahead >= 1, best_gain >= 0
+  require every drawn in past { -worst_loss <= drawn.finished - drawn.added <= best_gain }
+  require is_right(shorter, past, ahead - 1, largest + worst_loss)
+  require follows(shorter, longer, past), longer.favorable.size == min(largest, ahead * best_gain)
+  claim is_right(longer, past, ahead, largest)
+
+  prove every left: Int {
+    if left <= largest {
+      count_for(longer, left) == futures_reaching(past, left, ahead)
+    }
+  } by {
+    if left > ahead * best_gain {
+      too_far_to_reach(past, left, ahead, best_gain)
+    } else if 0 < left <= largest {
+      sum_same(
+        past,
+        drawn => count_for(shorter, left_after(drawn, left)),
+        drawn => futures_reaching(past, left_after(drawn, left), ahead - 1),
+      )
+    }
+  }
+}

@@ -14,6 +14,15 @@ pub type Verdict = kept | missed | pending
 pub data JudgedPromise { date: Date, verdict: Verdict }
 
 pub fn replay(history: History, past: PastMilestone, horizon: Horizon) -> Replay {
+  // No sprint that ended later has a say.
+  claim odds.is_exact(
+    result.chances,
+    history.sprints.filter(sprint => sprint.ended <= past.as_of).map(sprint => sprint.counts),
+    past.milestone.items_left,
+  )
+  claim result.chances.size == horizon
+  claim every sprint in result.known.sprints { sprint.ended <= past.as_of }
+
   known = history.as_of(past.as_of) else panic("a past milestone dates from a sprint's end")
   chances = forecast.for_milestones(known, [past.milestone], horizon)[0].chances
   Replay { past, known, chances }
@@ -21,6 +30,10 @@ pub fn replay(history: History, past: PastMilestone, horizon: Horizon) -> Replay
 
 // Judges a promise to be done by the end of the day `due`. Nothing is known after `last_recorded`.
 fn verdict(due: Date, reached: Date?, last_recorded: Date) -> Verdict {
+  // Late or unfinished work never counts as a success, and overdue work can't hide as pending.
+  claim (result is :kept) == (reached is some(day) and day <= due)
+  claim (result is :pending) == (reached is none and last_recorded < due)
+
   if reached is some(day) {
     return if day <= due { :kept } else { :missed }
   }

@@ -55,8 +55,8 @@ pub fn chances(past: [Sprint], items_left: [Size], horizon: Horizon) -> List<Lis
       by_milestone[i].size == ahead - 1 and is_exact(by_milestone[i], past, left)
     }
 
-    // A backlog needs a count only if it can build up in the other sprints, and be cleared in
-    // these.
+    // These futures are the last `ahead` sprints before the horizon. A backlog needs a count only
+    // if it could build up before them, and could then be cleared.
     largest_met = farthest + (horizon - ahead) * worst_loss
     largest_cleared = ahead * best_gain
     longer = counts.one_sprint_longer(past, min(largest_met, largest_cleared))
@@ -110,11 +110,7 @@ fn Counts.reaching_after_draw(self, past: [Sprint], left: Int) -> Nat {
   claim result.value() == count_after_draw(self, past, left)
 
   var total = Nat.zero()
-  for i, drawn in past {
-    invariant total.value() == count_after_draw(self, past[..i], left)
-
-    total = total.add(@reaching(left - drawn.gain()))
-  }
+  for drawn in past { total = total.add(@reaching(left - drawn.gain())) }
 
   total
 }

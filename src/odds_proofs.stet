@@ -14,12 +14,6 @@ pub proof fn more_work_is_never_likelier(past: [Sprint], less: Int, more: Int, a
     } by {
       more_work_is_never_likelier(past, left_after(drawn, less), left_after(drawn, more), ahead - 1)
     }
-
-    sum_le(
-      past,
-      drawn => futures_reaching(past, left_after(drawn, more), ahead - 1),
-      drawn => futures_reaching(past, left_after(drawn, less), ahead - 1),
-    )
   }
 }
 
@@ -29,7 +23,6 @@ pub proof fn more_time_is_never_worse(past: [Sprint], left: Int, ahead: Int) {
   claim past.size * futures_reaching(past, left, ahead) <= futures_reaching(past, left, ahead + 1)
   decreases ahead
 
-  chance_is_a_share(past, left, ahead + 1)
   if left > 0 and ahead > 0 {
     prove every drawn in past {
       past.size * futures_after(past, drawn, left, ahead)
@@ -38,12 +31,6 @@ pub proof fn more_time_is_never_worse(past: [Sprint], left: Int, ahead: Int) {
       more_time_is_never_worse(past, left_after(drawn, left), ahead - 1)
     }
 
-    sum_scaled(
-      past,
-      past.size,
-      drawn => futures_reaching(past, left_after(drawn, left), ahead - 1),
-      drawn => past.size * futures_reaching(past, left_after(drawn, left), ahead - 1),
-    )
     sum_le(
       past,
       drawn => past.size * futures_reaching(past, left_after(drawn, left), ahead - 1),
@@ -56,7 +43,6 @@ pub proof fn chance_is_a_share(past: [Sprint], left: Int, ahead: Int) {
   claim 0 <= futures_reaching(past, left, ahead) <= power(past.size, ahead)
   decreases ahead
 
-  big.power_is_nonnegative(past.size, ahead)
   if left > 0 and ahead > 0 {
     prove every drawn in past {
       0 <= futures_after(past, drawn, left, ahead) <= power(past.size, ahead - 1)
@@ -113,8 +99,6 @@ proof fn too_far_to_reach(past: [Sprint], left: Int, ahead: Int, best_gain: Int)
     prove every drawn in past { futures_after(past, drawn, left, ahead) == 0 } by {
       too_far_to_reach(past, left_after(drawn, left), ahead - 1, best_gain)
     }
-
-    sum_bounds(past, drawn => futures_reaching(past, left_after(drawn, left), ahead - 1), 0, 0)
   }
 }
 

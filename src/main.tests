@@ -6,6 +6,7 @@ import ./helpers { ShortHistory, ShortHorizon, count_by_listing }
 // hand.
 const coin_sprints = "ended,finished,added\n2026-01-09,3,1\n2026-01-23,4,4\n"
 const small_backlog = "item,milestone\na,\nb,Pilot\nc,\n"
+const small_past = "milestone,as_of,items_left,reached\nA,2026-01-09,2,2026-01-20\n"
 
 fn with_tool(scene: fn()) {
   scenarios.run(
@@ -177,6 +178,31 @@ test "an option that's out of range is refused" with scenarios {
       == refused("--horizon: must be at least 1 (see --help)")
     expect run_command("{start} --horizon 4000000000")
       == refused("the horizon runs past the year 9999")
+  })
+}
+
+table Input | contents: Str | command: Str {
+  sprints   | coin_sprints  | "check sprints past"
+  backlog   | small_backlog | "forecast sprints backlog"
+  past      | small_past    | "check sprints past"
+}
+
+// Changes one byte of a valid file, or cuts the file short there.
+test "a damaged file gets a report or a refusal, and never a crash" (
+  input: Input,
+  position: u16,
+  new_byte: u8?,
+) with scenarios {
+  var damaged = copy input.contents.bytes
+  index = Int(position) % damaged.size
+  if new_byte is some(byte) { damaged[index] = byte } else { damaged.truncate(index) }
+
+  with_tool(() => {
+    write_file("past", small_past)
+    write_file(input.name, damaged)
+    ran = run_command(input.command)
+    expect ran.exit_code == if ran.stdout.is_empty() { 2 } else { 0 }
+    expect ran.stderr.is_empty() != ran.stdout.is_empty()
   })
 }
 

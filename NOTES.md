@@ -19,3 +19,21 @@
    the horizon is too short.
 5. A check on a past forecast uses only the history that was available then.
 6. No chance is shown as better than it is.
+
+## Other rules
+- The sprints' last days have to be evenly spaced. A gap is refused, so a break has to be listed as
+  sprints, which are then drawn like any others.
+- A forecast starts from the last listed sprint, and never looks at today's date.
+- A count is a whole number up to 4,294,967,295. A horizon that runs past the year 9999 is refused.
+- A confidence level is above 0 and at most 100, with up to two decimal places. A chance that equals
+  it reaches it. Levels are shown lowest first, and once each.
+- A `no promise` row of a forecast shows the chance at the horizon.
+- A chance that's above 0 but below 0.01% is shown as `<0.01%`.
+- Milestone names that differ only in case are one milestone. If the last item names none, the end
+  of the backlog is forecast as `(whole backlog)`. Items may share a name, but it can't be blank.
+- A past milestone needs at least one item left, and is listed only once for each `as_of`. Its
+  `reached` may be any day after `as_of`, up to the last listed sprint's end.
+- *Share kept* leaves out pending promises, and *Mean error* leaves out forecasts that have no known
+  outcome yet.
+- Cells may be separated by commas, semicolons, tabs or bars. Headings may be in any case or order,
+  blank rows are skipped, and a file with no rows is refused.

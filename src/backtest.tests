@@ -1,5 +1,5 @@
 import ./backlog { Milestone }
-import ./helpers { ShortHistory, chance_of, count_by_listing, day }
+import ./helpers { ShortHistory, chance_of, count_by_listing, day, draws }
 
 // The sprints last a day each, and the first ends on January 1.
 fn daily(results: [(u32, u32)]) -> History {
@@ -27,7 +27,7 @@ test "a replay draws from the sprints up to its day, and no others" (
   expect replayed.known.last_end() == january(earlier.size)
   for ahead in 1..=3 {
     expect replayed.chances[ahead - 1]
-      == chance_of(u64(count_by_listing(earlier, 4, ahead)), u64(earlier.size.pow(ahead)))
+      == chance_of(u64(count_by_listing(draws(earlier), 4, ahead)), u64(earlier.size.pow(ahead)))
   }
 }
 

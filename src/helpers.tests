@@ -16,14 +16,17 @@ pub type FewItems = u32 where it <= 6
 pub type ShortHistory = List<(FewItems, FewItems)> where 1 <= it.size <= 4
 pub type ShortHorizon = u32 where 1 <= it <= 5
 
+// Each pair is (finished, added).
+pub fn draws(history: ShortHistory) -> List<Sprint> { history.map(pair => sprint(pair.0, pair.1)) }
+
 // The slow model. It plays out every future, one at a time, and counts those in which the items
-// finished catch up with the items wanted. Each pair in `past` is (finished, added).
-pub fn count_by_listing(past: [(FewItems, FewItems)], left: Int, ahead: Int) -> Int {
+// finished catch up with the items wanted.
+pub fn count_by_listing(past: [Sprint], left: Int, ahead: Int) -> Int {
   var favorable = 0
   for future in 0..past.size.pow(ahead) {
     var digits = future, done = 0, wanted = left, is_reached = left == 0
     for _ in 0..ahead {
-      (finished, added) = past[digits % past.size]
+      Sprint { finished, added } = past[digits % past.size]
       digits /= past.size
       done += finished
       wanted += added

@@ -1,6 +1,6 @@
 // These tests run the real main on a simulated machine.
 import server/scenarios { CommandResult, run_command, start_command, write_file }
-import ./helpers { ShortHistory, ShortHorizon, count_by_listing }
+import ./helpers { ShortHistory, ShortHorizon, count_by_listing, draws }
 
 // Each sprint is a coin toss between a gain of 2 items and none, so the odds can be checked by
 // hand.
@@ -79,14 +79,33 @@ test "chances prints every sprint, as percentages or as fractions" with scenario
   })
 }
 
+test "a huge gain and a huge loss are forecast like any others" with scenarios {
+  with_tool(() => {
+    write_file(
+      "sprints",
+      "ended,finished,added\n2026-11-20,4000000000,0\n2026-12-04,0,4000000000\n",
+    )
+    write_file("backlog", "item,milestone\na,\nb,Pilot\n")
+    expect run_command("forecast sprints backlog -c 50 -c 80 -c 85") == printed("""
+      History: 2 sprints of 14 days, to 2026-12-04
+      Horizon: 26 sprints, to 2027-12-03
+
+      Milestone  Items  Confidence  Sprints  Date        Chance
+      Pilot          2         50%        1  2026-12-18  50.00%
+      Pilot          2         80%       15  2027-07-02  80.36%
+      Pilot          2         85%        -  no promise  84.50%  at the horizon
+      """)
+  })
+}
+
 type ItemCount = Int where 1 <= it <= 8
 type WholePercent = Int where 1 <= it <= 100
 
 // The sprints last a day, and start on January 1, so that a sprint's number gives its date.
 fn model_promise(past: ShortHistory, items: Int, level: Int, horizon: Int) -> Text {
   for ahead in 1..=horizon {
-    units = count_by_listing(past, items, ahead) * 10_000 / past.size.pow(ahead)
-    if count_by_listing(past, items, ahead) * 100 >= level * past.size.pow(ahead) {
+    units = count_by_listing(draws(past), items, ahead) * 10_000 / past.size.pow(ahead)
+    if count_by_listing(draws(past), items, ahead) * 100 >= level * past.size.pow(ahead) {
       return "{ahead} 2026-01-0{past.size + ahead} {units / 100}.{(units % 100).zero_pad(2)}%"
     }
   }

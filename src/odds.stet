@@ -3,7 +3,8 @@
 // A future is a sequence of past sprints, drawn with replacement, so all futures of one length are
 // equally likely. They're far too many to list, but how one goes on depends only on how many items
 // are left. So the counts for each length follow from those for the length before, and one pass
-// serves every milestone.
+// serves every milestone. Backlogs of neighboring sizes often have the same count, so the table
+// holds runs of sizes. That keeps it small when the history has huge counts.
 part odds_proofs
 
 import big { Nat, power }
@@ -42,12 +43,11 @@ pub fn chances(past: [Sprint], items_left: [Size], horizon: Horizon) -> List<Lis
     result[i].size == horizon and is_exact(result[i], past, left)
   }
 
-  best_gain = past.map(sprint => max(sprint.gain(), 0)).max() else panic("there's a past sprint")
   worst_loss = past.map(sprint => max(-sprint.gain(), 0)).max() else panic("there's a past sprint")
   farthest = items_left.max() else return []
 
   var by_milestone = List.filled(items_left.size, List<Chance>())
-  var counts = Counts { possible: Nat.from_u64(1), favorable: [] }
+  var counts = Counts { possible: Nat.from_u64(1), runs: [] }
   for ahead in 1..Int(horizon) + 1 {
     invariant is_right(counts, past, ahead - 1, farthest + (horizon - ahead + 1) * worst_loss)
     invariant by_milestone.size == items_left.size
@@ -56,11 +56,10 @@ pub fn chances(past: [Sprint], items_left: [Size], horizon: Horizon) -> List<Lis
     }
 
     // These futures are the last `ahead` sprints before the horizon. A backlog needs a count only
-    // if it could build up before them, and could then be cleared.
+    // if it could build up before them.
     largest_met = farthest + (horizon - ahead) * worst_loss
-    largest_cleared = ahead * best_gain
-    longer = counts.one_sprint_longer(past, min(largest_met, largest_cleared))
-    proof step_is_right(counts, longer, past, ahead, largest_met, best_gain, worst_loss)
+    longer = counts.one_sprint_longer(past, largest_met)
+    proof step_is_right(counts, longer, past, ahead, largest_met, worst_loss)
     counts = longer
     counts.add_chances(items_left, edit by_milestone)
   }
@@ -71,8 +70,14 @@ pub fn chances(past: [Sprint], items_left: [Size], horizon: Horizon) -> List<Lis
 // How much the sprint shrank the backlog, which is negative if it grew.
 fn Sprint.gain(self) -> Int { Int(@finished) - @added }
 
-// The futures of one length. `favorable[i]` of them clear a backlog of i + 1 items.
-type Counts { possible: Nat, favorable: List<Nat> }
+// The futures of one length. The runs go up from a backlog of 1 item, with no gaps.
+type Counts { possible: Nat, runs: List<Run> }
+  claim every i in 0..@runs.size {
+    every j in 0..i { @runs[j].largest < @runs[i].largest }
+  }
+
+// `favorable` futures clear any backlog that's above the previous run, and at most `largest` items.
+type Run { largest: Int, favorable: Nat }
 
 const no_futures = Nat.zero()
 
@@ -80,7 +85,8 @@ fn Counts.reaching(self, left: Int) -> read Nat {
   claim result.value() == count_for(self, left)
 
   if left <= 0 { return @possible }
-  if left <= @favorable.size { @favorable[left - 1] } else { no_futures }
+  index = @runs.partition_point(run => run.largest < left)
+  if index < @runs.size { @runs[index].favorable } else { no_futures }
 }
 
 fn Counts.add_chances(self, items_left: [Size], edit by_milestone: [List<Chance>]) {
@@ -98,19 +104,78 @@ fn Counts.add_chances(self, items_left: [Size], edit by_milestone: [List<Chance>
 }
 
 // Puts one more draw in front of these futures, for backlogs of up to `largest` items.
-fn Counts.one_sprint_longer(self, past: [Sprint], largest: Size) -> Counts {
-  claim result.favorable.size == largest and follows(self, result, past)
+fn Counts.one_sprint_longer(self, past: [Sprint], largest: Int) -> Counts {
+  claim follows(self, result, past, largest)
 
-  var favorable = List<Nat>()
-  for i in 0..largest { favorable.push(@reaching_after_draw(past, i + 1)) }
-  Counts { possible: @possible.mul(Nat.from_u64(u64(past.size))), favorable }
+  var runs = List<Run>(), covered = 0, cursors = List.filled(past.size, 0)
+  while covered < largest {
+    invariant covered >= 0 and every run in runs { run.largest <= covered }
+    invariant every i in 0..runs.size {
+      every j in 0..i { runs[j].largest < runs[i].largest }
+    }
+
+    invariant every left in 1..covered + 1 {
+      is_covered(runs, left) and count_in(runs, left) == count_after_draw(self, past, left)
+    }
+
+    invariant are_cursors(self, past, covered + 1, cursors)
+
+    run = @run_after_draw(past, covered + 1, largest, edit cursors)
+    covered = run.largest
+    runs.push(run)
+  }
+
+  Counts { possible: @possible.mul(Nat.from_u64(u64(past.size))), runs }
 }
 
-fn Counts.reaching_after_draw(self, past: [Sprint], left: Int) -> Nat {
-  claim result.value() == count_after_draw(self, past, left)
+// Returns the longer futures' run that starts at `left`. It ends as soon as any draw would lead
+// into another run of this table. Each draw's cursor is the run that it last led into, which saves
+// a search, since `left` only grows.
+fn Counts.run_after_draw(self, past: [Sprint], left: Int, limit: Int, edit cursors: [Int]) -> Run {
+  proved require left <= limit, are_cursors(self, past, left, cursors)
+  claim left <= result.largest and are_cursors(self, past, left, cursors)
+  claim every size in left..result.largest + 1 {
+    result.favorable.value() == count_after_draw(self, past, size)
+  }
 
-  var total = Nat.zero()
-  for drawn in past { total = total.add(@reaching(left - drawn.gain())) }
+  var favorable = Nat.zero(), largest = limit
+  for i, drawn in past {
+    invariant left <= largest and are_cursors(self, past, left, cursors)
+    invariant every size in left..largest + 1 {
+      favorable.value() == count_after_draw(self, past[..i], size)
+    }
 
-  total
+    gain = drawn.gain()
+    if left <= gain {
+      favorable = favorable.add(@possible)
+      largest = min(largest, gain)
+      continue
+    }
+
+    index = @find_run(left - gain, cursors[i])
+    cursors[i] = index
+    if index < @runs.size {
+      favorable = favorable.add(@runs[index].favorable)
+      largest = min(largest, @runs[index].largest + gain)
+    }
+  }
+
+  Run { largest, favorable }
+}
+
+// Returns the index of the run that holds `left`, or the number of runs if it's above them all.
+fn Counts.find_run(self, left: Int, from: Int) -> Int {
+  proved require is_cursor(@runs, left, from)
+  claim is_cursor(@runs, left, result)
+  claim if result < @runs.size {
+    left <= @runs[result].largest and every size in left..@runs[result].largest + 1 {
+      count_in(@runs, size) == @runs[result].favorable.value()
+    }
+  } else {
+    every size: Int { size < left or count_in(@runs, size) == 0 }
+  }
+
+  var index = from
+  while index < @runs.size and @runs[index].largest < left { index += 1 }
+  index
 }

@@ -1,4 +1,6 @@
-import ./helpers { ShortHistory, ShortHorizon, chance_of, count_by_listing, sprint }
+import ./helpers {
+  FewItems, ShortHistory, ShortHorizon, chance_of, count_by_listing, draws, sprint,
+}
 
 fn fractions(past: [Sprint], left: Size, horizon: Horizon) -> Text {
   chances(past, [left], horizon)[0].map(chance => chance.fraction_text()).join(" ")
@@ -12,11 +14,12 @@ test "matches a list of every future" (
   second: SmallBacklog,
   horizon: ShortHorizon,
 ) {
-  found = chances(history.map(pair => sprint(pair.0, pair.1)), [first, second], horizon)
+  past = draws(history)
+  found = chances(past, [first, second], horizon)
   for i, left in [first, second] {
     for ahead in 1..=Int(horizon) {
       expect found[i][ahead - 1]
-        == chance_of(u64(count_by_listing(history, left, ahead)), u64(history.size.pow(ahead)))
+        == chance_of(u64(count_by_listing(past, left, ahead)), u64(past.size.pow(ahead)))
     }
   }
 }
@@ -43,4 +46,31 @@ test "the counts stay exact when they outgrow a machine word" {
 test "one huge count doesn't make a huge table" {
   expect fractions([sprint(4_294_967_295, 0), sprint(0, 1)], 5, 2) == "1/2 3/4"
   expect fractions([sprint(0, 4_294_967_295), sprint(5, 0)], 5, 2) == "1/2 1/2"
+}
+
+test "a huge gain and a huge loss don't make a huge table" {
+  // Each sprint clears the backlog or undoes one that would, as with counts of 1.
+  past = [sprint(4_000_000_000, 0), sprint(0, 4_000_000_000)]
+  expect fractions(past, 24, 5) == "1/2 1/2 5/8 5/8 11/16"
+  expect chances(past, [24], 26) == chances([sprint(1, 0), sprint(0, 1)], [1], 26)
+}
+
+// Sums of these land on each other, and just either side.
+type Bulk = u32 where it <= 2
+type Count = (Bulk, FewItems)
+type BulkyHistory = List<(Count, Count)> where 1 <= it.size <= 4
+
+fn total(count: Count) -> u32 { count.0 * 2_000_000_000 + count.1 }
+
+test "matches a list of every future when small and huge counts are mixed" (
+  history: BulkyHistory,
+  backlog: Count,
+  horizon: ShortHorizon,
+) {
+  past = history.map(pair => sprint(total(pair.0), total(pair.1)))
+  found = chances(past, [total(backlog)], horizon)[0]
+  for ahead in 1..=Int(horizon) {
+    expect found[ahead - 1]
+      == chance_of(u64(count_by_listing(past, total(backlog), ahead)), u64(past.size.pow(ahead)))
+  }
 }

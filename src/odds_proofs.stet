@@ -66,39 +66,42 @@ spec fn futures_after(past: [Sprint], drawn: Sprint, left: Int, ahead: Int) -> I
 
 spec fn count_for(counts: Counts, left: Int) -> Int {
   if left <= 0 { return counts.possible.value() }
-  if left <= counts.favorable.size { counts.favorable[left - 1].value() } else { 0 }
+  count_in(counts.runs, left)
+}
+
+spec fn count_in(runs: [Run], left: Int) -> Int {
+  index = runs.find_where(run => left <= run.largest) else return 0
+  runs[index].favorable.value()
+}
+
+spec fn is_covered(runs: [Run], left: Int) -> Bool {
+  any run in runs { left <= run.largest }
+}
+
+// True if no run before `index` holds `left`.
+spec fn is_cursor(runs: [Run], left: Int, index: Int) -> Bool {
+  0 <= index <= runs.size and every i in 0..index { runs[i].largest < left }
+}
+
+spec fn are_cursors(counts: Counts, past: [Sprint], left: Int, cursors: [Int]) -> Bool {
+  cursors.size == past.size
+    and every i, drawn in past { is_cursor(counts.runs, left_after(drawn, left), cursors[i]) }
 }
 
 spec fn count_after_draw(counts: Counts, past: [Sprint], left: Int) -> Int {
   past.sum(drawn => count_for(counts, left_after(drawn, left)))
 }
 
-spec fn follows(shorter: Counts, longer: Counts, past: [Sprint]) -> Bool {
-  longer.possible.value() == shorter.possible.value() * past.size
-    and every i, count in longer.favorable {
-      count.value() == count_after_draw(shorter, past, i + 1)
-    }
+spec fn follows(shorter: Counts, longer: Counts, past: [Sprint], largest: Int) -> Bool {
+  longer.possible.value() == shorter.possible.value() * past.size and every left in 1..largest + 1 {
+    count_in(longer.runs, left) == count_after_draw(shorter, past, left)
+  }
 }
 
 // True if these are the counts for `ahead` sprints, for every backlog up to `largest`.
 spec fn is_right(counts: Counts, past: [Sprint], ahead: Int, largest: Int) -> Bool {
-  counts.possible.value() == power(past.size, ahead) and every left: Int {
-    if left <= largest {
-      count_for(counts, left) == futures_reaching(past, left, ahead)
-    }
-  }
-}
-
-proof fn too_far_to_reach(past: [Sprint], left: Int, ahead: Int, best_gain: Int) {
-  require ahead >= 0, best_gain >= 0, left > ahead * best_gain
-  require every drawn in past { drawn.finished - drawn.added <= best_gain }
-  claim futures_reaching(past, left, ahead) == 0
-  decreases ahead
-
-  if ahead > 0 {
-    prove every drawn in past { futures_after(past, drawn, left, ahead) == 0 } by {
-      too_far_to_reach(past, left_after(drawn, left), ahead - 1, best_gain)
-    }
+  counts.possible.value() == power(past.size, ahead) and every left in 1..largest + 1 {
+    count_for(counts, left) == futures_reaching(past, left, ahead)
   }
 }
 
@@ -109,28 +112,21 @@ proof fn step_is_right(
   past: [Sprint],
   ahead: Int,
   largest: Int,
-  best_gain: Int,
   worst_loss: Int,
 ) {
-  require ahead >= 1, best_gain >= 0
-  require every drawn in past { -worst_loss <= drawn.finished - drawn.added <= best_gain }
+  require ahead >= 1
+  require every drawn in past { -worst_loss <= drawn.finished - drawn.added }
   require is_right(shorter, past, ahead - 1, largest + worst_loss)
-  require follows(shorter, longer, past), longer.favorable.size == min(largest, ahead * best_gain)
+  require follows(shorter, longer, past, largest)
   claim is_right(longer, past, ahead, largest)
 
-  prove every left: Int {
-    if left <= largest {
-      count_for(longer, left) == futures_reaching(past, left, ahead)
-    }
+  prove every left in 1..largest + 1 {
+    count_for(longer, left) == futures_reaching(past, left, ahead)
   } by {
-    if left > ahead * best_gain {
-      too_far_to_reach(past, left, ahead, best_gain)
-    } else if 0 < left <= largest {
-      sum_same(
-        past,
-        drawn => count_for(shorter, left_after(drawn, left)),
-        drawn => futures_reaching(past, left_after(drawn, left), ahead - 1),
-      )
-    }
+    sum_same(
+      past,
+      drawn => count_for(shorter, left_after(drawn, left)),
+      drawn => futures_reaching(past, left_after(drawn, left), ahead - 1),
+    )
   }
 }

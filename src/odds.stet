@@ -46,6 +46,7 @@ pub fn chances(past: [Sprint], items_left: [Size], horizon: Horizon) -> List<Lis
   worst_loss = past.map(sprint => max(-sprint.gain(), 0)).max() else panic("there's a past sprint")
   farthest = items_left.max() else return []
 
+  draws = group_by_gain(past)
   var by_milestone = List.filled(items_left.size, List<Chance>())
   var counts = Counts { possible: Nat.from_u64(1), runs: [] }
   for ahead in 1..Int(horizon) + 1 {
@@ -58,8 +59,8 @@ pub fn chances(past: [Sprint], items_left: [Size], horizon: Horizon) -> List<Lis
     // These futures are the last `ahead` sprints before the horizon. A backlog needs a count only
     // if it could build up before them.
     largest_met = farthest + (horizon - ahead) * worst_loss
-    longer = counts.one_sprint_longer(past, largest_met)
-    proof step_is_right(counts, longer, past, ahead, largest_met, worst_loss)
+    longer = counts.one_sprint_longer(draws, past.size, largest_met)
+    proof step_is_right(counts, longer, past, draws, ahead, largest_met, worst_loss)
     counts = longer
     counts.add_chances(items_left, edit by_milestone)
   }
@@ -69,6 +70,32 @@ pub fn chances(past: [Sprint], items_left: [Size], horizon: Horizon) -> List<Lis
 
 // How much the sprint shrank the backlog, which is negative if it grew.
 fn Sprint.gain(self) -> Int { Int(@finished) - @added }
+
+// `sprints` of the past sprints had this gain, and so all lead to the same backlog.
+type Draw { gain: Int, sprints: Size }
+
+fn group_by_gain(past: [Sprint]) -> List<Draw> {
+  claim stands_for(result, past)
+
+  by_gain = past.group_by(sprint => sprint.gain())
+  draws = by_gain.entry_list().map(entry => Draw { gain: entry.key, sprints: entry.value.size })
+  prove every counts: Counts {
+    every left: Int {
+      count_after_draw(counts, draws, left) == count_after_sprint(counts, past, left)
+    }
+  } by {
+    grouping_keeps_count(counts, past, by_gain, left)
+  }
+
+  draws
+}
+
+// Adds `count` futures for each of the draw's sprints.
+fn Draw.add_to(self, total: Nat, count: Nat) -> Nat {
+  claim result.value() == total.value() + @sprints * count.value()
+
+  if @sprints == 1 { total.add(count) } else { total.add(count.mul(Nat.from_u64(u64(@sprints)))) }
+}
 
 // The futures of one length. The runs go up from a backlog of 1 item, with no gaps.
 type Counts { possible: Nat, runs: List<Run> }
@@ -104,10 +131,10 @@ fn Counts.add_chances(self, items_left: [Size], edit by_milestone: [List<Chance>
 }
 
 // Puts one more draw in front of these futures, for backlogs of up to `largest` items.
-fn Counts.one_sprint_longer(self, past: [Sprint], largest: Int) -> Counts {
-  claim follows(self, result, past, largest)
+fn Counts.one_sprint_longer(self, draws: [Draw], sprints: Size, largest: Int) -> Counts {
+  claim follows(self, result, draws, sprints, largest)
 
-  var runs = List<Run>(), covered = 0, cursors = List.filled(past.size, 0)
+  var runs = List<Run>(), covered = 0, cursors = List.filled(draws.size, 0)
   while covered < largest {
     invariant covered >= 0 and every run in runs { run.largest <= covered }
     invariant every i in 0..runs.size {
@@ -115,48 +142,47 @@ fn Counts.one_sprint_longer(self, past: [Sprint], largest: Int) -> Counts {
     }
 
     invariant every left in 1..covered + 1 {
-      is_covered(runs, left) and count_in(runs, left) == count_after_draw(self, past, left)
+      is_covered(runs, left) and count_in(runs, left) == count_after_draw(self, draws, left)
     }
 
-    invariant are_cursors(self, past, covered + 1, cursors)
+    invariant are_cursors(self, draws, covered + 1, cursors)
 
-    run = @run_after_draw(past, covered + 1, largest, edit cursors)
+    run = @run_after_draw(draws, covered + 1, largest, edit cursors)
     covered = run.largest
     runs.push(run)
   }
 
-  Counts { possible: @possible.mul(Nat.from_u64(u64(past.size))), runs }
+  Counts { possible: @possible.mul(Nat.from_u64(u64(sprints))), runs }
 }
 
 // Returns the longer futures' run that starts at `left`. It ends as soon as any draw would lead
 // into another run of this table. Each draw's cursor is the run that it last led into, which saves
 // a search, since `left` only grows.
-fn Counts.run_after_draw(self, past: [Sprint], left: Int, limit: Int, edit cursors: [Int]) -> Run {
-  proved require left <= limit, are_cursors(self, past, left, cursors)
-  claim left <= result.largest and are_cursors(self, past, left, cursors)
+fn Counts.run_after_draw(self, draws: [Draw], left: Int, limit: Int, edit cursors: [Int]) -> Run {
+  proved require left <= limit, are_cursors(self, draws, left, cursors)
+  claim left <= result.largest and are_cursors(self, draws, left, cursors)
   claim every size in left..result.largest + 1 {
-    result.favorable.value() == count_after_draw(self, past, size)
+    result.favorable.value() == count_after_draw(self, draws, size)
   }
 
   var favorable = Nat.zero(), largest = limit
-  for i, drawn in past {
-    invariant left <= largest and are_cursors(self, past, left, cursors)
+  for i, drawn in draws {
+    invariant left <= largest and are_cursors(self, draws, left, cursors)
     invariant every size in left..largest + 1 {
-      favorable.value() == count_after_draw(self, past[..i], size)
+      favorable.value() == count_after_draw(self, draws[..i], size)
     }
 
-    gain = drawn.gain()
-    if left <= gain {
-      favorable = favorable.add(@possible)
-      largest = min(largest, gain)
+    if left <= drawn.gain {
+      favorable = drawn.add_to(favorable, @possible)
+      largest = min(largest, drawn.gain)
       continue
     }
 
-    index = @find_run(left - gain, cursors[i])
+    index = @find_run(left - drawn.gain, cursors[i])
     cursors[i] = index
     if index < @runs.size {
-      favorable = favorable.add(@runs[index].favorable)
-      largest = min(largest, @runs[index].largest + gain)
+      favorable = drawn.add_to(favorable, @runs[index].favorable)
+      largest = min(largest, @runs[index].largest + drawn.gain)
     }
   }
 

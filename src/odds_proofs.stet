@@ -83,18 +83,71 @@ spec fn is_cursor(runs: [Run], left: Int, index: Int) -> Bool {
   0 <= index <= runs.size and every i in 0..index { runs[i].largest < left }
 }
 
-spec fn are_cursors(counts: Counts, past: [Sprint], left: Int, cursors: [Int]) -> Bool {
-  cursors.size == past.size
-    and every i, drawn in past { is_cursor(counts.runs, left_after(drawn, left), cursors[i]) }
+spec fn are_cursors(counts: Counts, draws: [Draw], left: Int, cursors: [Int]) -> Bool {
+  cursors.size == draws.size
+    and every i, drawn in draws { is_cursor(counts.runs, left - drawn.gain, cursors[i]) }
 }
 
-spec fn count_after_draw(counts: Counts, past: [Sprint], left: Int) -> Int {
+spec fn count_after_sprint(counts: Counts, past: [Sprint], left: Int) -> Int {
   past.sum(drawn => count_for(counts, left_after(drawn, left)))
 }
 
-spec fn follows(shorter: Counts, longer: Counts, past: [Sprint], largest: Int) -> Bool {
-  longer.possible.value() == shorter.possible.value() * past.size and every left in 1..largest + 1 {
-    count_in(longer.runs, left) == count_after_draw(shorter, past, left)
+spec fn count_after_draw(counts: Counts, draws: [Draw], left: Int) -> Int {
+  draws.sum(drawn => drawn.sprints * count_for(counts, left - drawn.gain))
+}
+
+// True if counting by these draws always gives what counting sprint by sprint would.
+spec fn stands_for(draws: [Draw], past: [Sprint]) -> Bool {
+  every counts: Counts {
+    every left: Int {
+      count_after_draw(counts, draws, left) == count_after_sprint(counts, past, left)
+    }
+  }
+}
+
+proof fn grouping_keeps_count(
+  counts: Counts,
+  past: [Sprint],
+  by_gain: Map<Int, List<Sprint>>,
+  left: Int,
+) {
+  require every sprint in past { by_gain.has(sprint.gain()) }
+  require every gain, group in by_gain {
+    identical(group, past.filter(sprint => sprint.gain() == gain))
+  }
+
+  claim by_gain.entry_list().sum(entry => entry.value.size * count_for(counts, left - entry.key))
+    == count_after_sprint(counts, past, left)
+
+  sum_by_groups(
+    past,
+    sprint => sprint.gain(),
+    by_gain,
+    drawn => count_for(counts, left_after(drawn, left)),
+  )
+  prove every entry in by_gain.entry_list() {
+    count_after_sprint(counts, entry.value, left)
+      == entry.value.size * count_for(counts, left - entry.key)
+  } by {
+    each_count = count_for(counts, left - entry.key)
+    sum_bounds(
+      entry.value,
+      drawn => count_for(counts, left_after(drawn, left)),
+      each_count,
+      each_count,
+    )
+  }
+}
+
+spec fn follows(
+  shorter: Counts,
+  longer: Counts,
+  draws: [Draw],
+  sprints: Int,
+  largest: Int,
+) -> Bool {
+  longer.possible.value() == shorter.possible.value() * sprints and every left in 1..largest + 1 {
+    count_in(longer.runs, left) == count_after_draw(shorter, draws, left)
   }
 }
 
@@ -110,6 +163,7 @@ proof fn step_is_right(
   shorter: Counts,
   longer: Counts,
   past: [Sprint],
+  draws: [Draw],
   ahead: Int,
   largest: Int,
   worst_loss: Int,
@@ -117,7 +171,7 @@ proof fn step_is_right(
   require ahead >= 1
   require every drawn in past { -worst_loss <= drawn.finished - drawn.added }
   require is_right(shorter, past, ahead - 1, largest + worst_loss)
-  require follows(shorter, longer, past, largest)
+  require stands_for(draws, past), follows(shorter, longer, draws, past.size, largest)
   claim is_right(longer, past, ahead, largest)
 
   prove every left in 1..largest + 1 {

@@ -25,6 +25,7 @@
   sprints, which are then drawn like any others.
 - A forecast starts from the last listed sprint, and never looks at today's date.
 - A count is a whole number up to 4,294,967,295. A horizon that runs past the year 9999 is refused.
+- Work that needs more memory than `--memory` allows is refused, and is never rounded to fit.
 - A confidence level is above 0 and at most 100, with up to two decimal places. A chance that equals
   it reaches it. Levels are shown lowest first, and once each.
 - A `no promise` row of a forecast shows the chance at the horizon.

@@ -40,6 +40,7 @@ Each date ends the earliest sprint that reaches the level. If none does, the row
 - `-c 70 -c 99.5` chooses other confidence levels, here and in `check`.
 - `--horizon 52` looks that many sprints ahead, in any command.
 - `--sprint-days 14` gives a sprint's length, which is only needed if the history has one sprint.
+- `--memory 4096` lets the work use about that many megabytes, in place of 1,024.
 
 ## Chances by sprint
     $ out/odds chances examples/sprints.csv examples/backlog.csv --horizon 4
@@ -95,9 +96,14 @@ score, the totals and the printed tables. The tests also compare the chances and
 promises with a slow model that lists every future.
 
 ## Size and exit codes
-With 260 sprints of up to 40 items and a backlog of 2,000, a forecast took under 0.1 s, or 3 s with
-a horizon of 260. Time and memory also grow with the counts: a history with a million items added in
-one sprint and a million finished in another took 8 s and 1.4 GB.
+With 260 sprints of up to 40 items and a backlog of 2,000, a forecast took under 0.1 s, or 2 s with
+a horizon of 260. A few huge counts cost little. But many unrelated huge counts, or a horizon of
+many thousands, can need any amount of time and memory. The command gives up at `--memory`, or at
+the limit that the process was given if that's lower. Nothing limits the time.
 
-It exits with 0 for a report, even with no promise, with 2 for a bad option or file, and with 3 if
-the output couldn't be written.
+| Exit code | Meaning |
+|-|-|
+| 0 | A report was printed, even if it has no promise |
+| 2 | An option or a file is bad, or there isn't enough memory. Nothing goes to standard output |
+| 3 | The output couldn't be written |
+| 141 | The program that was reading the output went away, as `head` does |

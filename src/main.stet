@@ -2,6 +2,7 @@
 import cli
 import io
 import system
+import tasks
 import ./backlog
 import ./backtest
 import ./chance { Confidence }
@@ -21,8 +22,11 @@ import ./sheet { Invalid }
 data Options {
   horizon: Horizon = 26,     // how many sprints to look ahead
   sprint_days: SprintDays?,  // a sprint's length, needed if there's only one in SPRINTS
+  memory: Megabytes = 1024,  // about how many megabytes the work may use
   command: Command,
 }
+
+type Megabytes = u32 where it >= 1, "must be at least 1"
 
 type Command =
   | forecast(sprints: cli.File, backlog: cli.File, Levels)   // print the dates to promise
@@ -76,10 +80,17 @@ fn run(options: Options) -> Text {
 
 fn main() -> u8 {
   options = cli.read<Options>("odds") catch e { return cli.report(e) }
-  output = run(options) catch e {
+
+  // Exact odds can need any amount of memory. This turns running out of it into a refusal.
+  limits = tasks.Limits { memory: Int(options.memory) << 20 }
+  output = tasks.isolated(limits, () => run(options)) catch e {
     return match e {
       Invalid(input) => io.report(2, "odds: {system.unquoted_line(input.message)}")
       BeyondCalendar(_) => io.report(2, "odds: the horizon runs past the year 9999")
+      tasks.StopReport(stop) => {
+        if stop.reason is not :memory { panic("the work was stopped: {stop}") }
+        io.report(2, "odds: there isn't enough memory: shorten --horizon, or raise --memory")
+      }
     }
   }
 

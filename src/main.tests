@@ -195,6 +195,7 @@ test "an option that's out of range is refused" with scenarios {
 
     expect run_command("{start} --horizon 0")
       == refused("--horizon: must be at least 1 (see --help)")
+    expect run_command("{start} --memory 0") == refused("--memory: must be at least 1 (see --help)")
     expect run_command("{start} --horizon 4000000000")
       == refused("the horizon runs past the year 9999")
   })

@@ -1,30 +1,64 @@
 // The past sprints, and the calendar that they set for future ones.
-import time { Date }
+import time { Date, epoch_day }
 import ./odds { Sprint }
-import ./sheet { Invalid }
+import ./sheet { Invalid, Row }
 
 pub type SprintDays = u32 where it >= 1, "must be at least 1"
 
 pub data PastSprint { ended: Date, counts: Sprint }
 
 // The oldest sprint is first.
-pub data History { sprints: List<PastSprint>, sprint_days: SprintDays } where sprints.size > 0
+pub type History { pub readonly sprints: List<PastSprint>, pub readonly sprint_days: SprintDays }
+  where sprints.size > 0
+  claim are_evenly_spaced(@sprints, @sprint_days)
+
+pub spec fn are_evenly_spaced(sprints: [PastSprint], days: Int) -> Bool {
+  every i, sprint in sprints {
+    epoch_day(sprint.ended) == epoch_day(sprints[0].ended) + i * days
+  }
+}
 
 pub data BeyondCalendar {}
 
 // What a future sprint is drawn from.
 pub fn History.draws(self) -> List<Sprint> { @sprints.map(sprint => sprint.counts) }
 
-pub fn History.last_end(self) -> Date { @sprints[@sprints.size - 1].ended }
+pub fn History.last_end(self) -> Date {
+  claim any sprint in @sprints { sprint.ended == result }
+  claim every sprint in @sprints { sprint.ended <= result }
+
+  @sprints[@sprints.size - 1].ended
+}
 
 // The history as it stood at the end of `day`, or none if no sprint had ended.
 pub fn History.as_of(self, day: Date) -> History? {
-  sprints = @sprints.filter(sprint => sprint.ended <= day)
+  claim (result is none) == every sprint in @sprints { day < sprint.ended }
+  claim if result is some(known) {
+    known.sprints == @sprints.filter(sprint => sprint.ended <= day)
+      and known.sprint_days == @sprint_days
+  }
+
+  sprints = @sprints[..@sprints.partition_point(sprint => sprint.ended <= day)]
   if sprints.is_empty() { none } else { History { sprints, sprint_days: @sprint_days } }
+}
+
+// True if `date` is `ahead` whole sprints after the day `start`.
+pub spec fn is_sprints_after(date: Date, start: Date, ahead: Int, sprint_days: Int) -> Bool {
+  epoch_day(date) == epoch_day(start) + ahead * sprint_days
 }
 
 // Returns the last day of a future sprint, where the next one is 1 ahead.
 pub fn History.future_end(self, ahead: Int) -> Date {
+  claim if succeeds { is_sprints_after(result, @last_end(), ahead, @sprint_days) }
+
+  // It fails only if the calendar has no such day.
+  claim every date: Date {
+    if is_sprints_after(date, @last_end(), ahead, @sprint_days) { succeeds }
+  } by {
+    time.epoch_day_round_trip(date)
+    time.epoch_day_round_trip(@last_end())
+  }
+
   days = ahead.checked_mul(@sprint_days) else fail BeyondCalendar {}
   @last_end().plus_days(days) else fail BeyondCalendar {}
 }
@@ -32,8 +66,24 @@ pub fn History.future_end(self, ahead: Int) -> Date {
 // A sprint is as long as the gap between the first two, unless `given_days` says. Every gap has to
 // be that long, since a row that's missing or repeated would skew the draws.
 pub fn parse(text: Str, given_days: SprintDays?) -> History {
+  from_rows(sheet.rows(text, ["ended", "finished", "added"]), given_days)
+}
+
+fn from_rows(rows: [Row], given_days: SprintDays?) -> History {
+  // Each row is one sprint, which keeps that row's date and both of its counts.
+  claim if succeeds {
+    result.sprints.size == rows.size
+      and every i, row in rows { is_read_from(result.sprints[i], row) }
+  }
+
+  claim if succeeds and given_days is some(days) { result.sprint_days == days }
+
   var sprints = List<PastSprint>(), known_days = given_days
-  for row in sheet.rows(text, ["ended", "finished", "added"]) {
+  for at, row in rows {
+    invariant sprints.size == at and every i in 0..at { is_read_from(sprints[i], rows[i]) }
+    invariant if known_days is some(days) { are_evenly_spaced(sprints, days) } else { at <= 1 }
+    invariant given_days is none or known_days == given_days
+
     ended = row.date("ended")
     if sprints.last() is some(previous) {
       gap = SprintDays.of(time.days_between(previous.ended, ended))
@@ -56,4 +106,13 @@ pub fn parse(text: Str, given_days: SprintDays?) -> History {
   sprint_days = known_days
     else fail Invalid { message: "there's only one sprint, so give its length with --sprint-days" }
   History { sprints, sprint_days }
+}
+
+spec fn is_read_from(sprint: PastSprint, row: Row) -> Bool {
+  row.date("ended") returns ended
+    and sprint.ended == ended
+    and row.count("finished") returns finished
+    and sprint.counts.finished == finished
+    and row.count("added") returns added
+    and sprint.counts.added == added
 }

@@ -1,4 +1,4 @@
-import ./helpers { sprint }
+import ./helpers { day, sprint }
 
 const header = "ended,finished,added\n"
 
@@ -36,4 +36,16 @@ test "a sprint that's missing, repeated or out of order is refused" {
 
 test "a file with no sprints is refused" {
   expect problem(each("", header)) == "there are no sprints to draw from"
+}
+
+test "the history as of a day has the sprints that had ended by its close" {
+  history = parse("{header}2026-01-09,8,3\n2026-01-23,0,5\n", none)
+  expect history.as_of(day("2026-01-08")) is none
+  expect history.as_of(day(each("2026-01-09", "2026-01-22")))?.draws() == [sprint(8, 3)]
+  expect history.as_of(day(each("2026-01-23", "9999-12-31"))) == history
+}
+
+test "a century is a leap year only every 400 years" {
+  expect "{parse("{header}2100-02-15,8,3", 14).future_end(1)}" == "2100-03-01"
+  expect "{parse("{header}2400-02-15,8,3", 14).future_end(1)}" == "2400-02-29"
 }

@@ -58,6 +58,11 @@ fn load_history(file: cli.File, options: Options) -> History {
 }
 
 fn run(options: Options) -> Text {
+  // The same files and options always give the same report.
+  claim never uses Clock
+  claim never uses Random
+  claim never uses Env
+
   match options.command {
     :forecast(sprints_file, backlog_file, levels) => {
       past = load_history(sprints_file, options)

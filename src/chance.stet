@@ -33,6 +33,12 @@ pub fn Chance.reaches(self, level: Confidence) -> Bool {
 
 // Only what's impossible is shown as 0.00%, and only what's certain as 100.00%.
 pub fn Chance.percent_text(self) -> Text {
+  claim if @favorable.value() > 0 and 10_000 * @favorable.value() < @possible.value() {
+    result == "<0.01%"
+  } else {
+    result == "{@percent()}%"
+  }
+
   percent = @percent()
   if percent == 0 and not @favorable.is_zero() { "<0.01%" } else { "{percent}%" }
 }

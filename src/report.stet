@@ -6,7 +6,6 @@ import ./chance { Confidence, Percent }
 import ./forecast { Forecast }
 import ./history { History }
 import ./odds { Horizon }
-import ./promise { promised_sprint }
 
 pub fn dates(
   history: History,
@@ -14,22 +13,61 @@ pub fn dates(
   levels: [Confidence],
   horizon: Horizon,
 ) -> Text {
-  var rows: List<List<Text>> = [["Milestone", "Items", "Confidence", "Sprints", "Date", "Chance"]]
-  for outlook in forecasts {
-    for level in levels { rows.push(date_row(history, outlook, level)) }
-  }
-
+  titles: List<Text> = ["Milestone", "Items", "Confidence", "Sprints", "Date", "Chance"]
+  rows = [titles] + date_rows(forecasts, levels)
   heading(history, horizon) + format_table(rows, [:left, :right, :right, :right, :left, :right])
 }
 
-fn date_row(history: History, outlook: Forecast, level: Confidence) -> List<Text> {
-  Forecast { milestone, chances } = outlook
-  start: List<Text> = [milestone.name, "{milestone.items_left}", level_text(level)]
-  ahead = promised_sprint(chances, level)
-    else return start
-      + ["-", "no promise", chances[chances.size - 1].percent_text(), "at the horizon"]
+// One row for each level of each milestone.
+fn date_rows(forecasts: [Forecast], levels: [Confidence]) -> List<List<Text>> {
+  claim if succeeds { result.size == forecasts.size * levels.size }
+  claim if succeeds {
+    every i, outlook in forecasts {
+      every j, level in levels {
+        date_row(outlook, level) returns row and result[i * levels.size + j] == row
+      }
+    }
+  }
 
-  start + ["{ahead}", "{history.future_end(ahead)}", chances[ahead - 1].percent_text()]
+  var rows = List<List<Text>>()
+  for outlook in forecasts {
+    for level in levels { rows.push(date_row(outlook, level)) }
+  }
+
+  rows
+}
+
+fn date_row(outlook: Forecast, level: Confidence) -> List<Text> {
+  claim if succeeds {
+    result[0] == outlook.milestone.name
+      and result[1] == "{outlook.milestone.items_left}"
+      and result[2] == level_text(level)
+  }
+
+  // The number, the date and the chance are all those of the promised sprint.
+  claim if outlook.promise(level) returns some(promised) {
+    succeeds
+      and result.size == 6
+      and result[3] == "{promised.ahead}"
+      and result[4] == "{promised.date}"
+      and result[5] == promised.chance.percent_text()
+  }
+
+  claim if outlook.promise(level) returns none {
+    succeeds
+      and result[3] == "-"
+      and result[4] == "no promise"
+      and result[5] == outlook.chances[outlook.chances.size - 1].percent_text()
+  }
+
+  milestone = outlook.milestone
+  start: List<Text> = [milestone.name, "{milestone.items_left}", level_text(level)]
+  promised = outlook.promise(level) else {
+    at_horizon = outlook.chances[outlook.chances.size - 1]
+    return start + ["-", "no promise", at_horizon.percent_text(), "at the horizon"]
+  }
+
+  start + ["{promised.ahead}", "{promised.date}", promised.chance.percent_text()]
 }
 
 // One row for each sprint up to the horizon, and one column for each milestone.
@@ -47,16 +85,39 @@ pub fn chance_table(
 
   var rows: List<List<Text>> = [titles]
   for ahead in 1..=Int(horizon) {
-    var row: List<Text> = ["{ahead}", "{history.future_end(ahead)}"]
-    for outlook in forecasts {
-      by_then = outlook.chances[ahead - 1]
-      row.push(if as_fractions { by_then.fraction_text() } else { by_then.percent_text() })
-    }
-
-    rows.push(row)
+    rows.push(chance_row(history, forecasts, ahead, as_fractions))
   }
 
   heading(history, horizon) + format_table(rows, alignments)
+}
+
+fn chance_row(
+  history: History,
+  forecasts: [Forecast],
+  ahead: Int,
+  as_fractions: Bool,
+) -> List<Text> {
+  claim if succeeds {
+    result.size == 2 + forecasts.size
+      and result[0] == "{ahead}"
+      and result[1] == "{history.future_end(ahead)}"
+  }
+
+  claim if succeeds and not as_fractions {
+    every i, outlook in forecasts { result[2 + i] == outlook.chances[ahead - 1].percent_text() }
+  }
+
+  claim if succeeds and as_fractions {
+    every i, outlook in forecasts { result[2 + i] == outlook.chances[ahead - 1].fraction_text() }
+  }
+
+  var row: List<Text> = ["{ahead}", "{history.future_end(ahead)}"]
+  for outlook in forecasts {
+    by_then = outlook.chances[ahead - 1]
+    row.push(if as_fractions { by_then.fraction_text() } else { by_then.percent_text() })
+  }
+
+  row
 }
 
 // What became of each past forecast, and then the totals.

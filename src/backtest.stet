@@ -1,31 +1,61 @@
 // Makes each past forecast again, and compares it with what happened.
 import time { Date }
-import ./chance { Chance, Confidence }
-import ./forecast
-import ./history { History }
+import ./chance { Confidence }
+import ./forecast { Forecast, FutureSprint, is_earliest, is_sure_by }
+import ./history { History, is_sprints_after }
 import ./odds { Horizon }
 import ./past_milestones { PastMilestone }
-import ./promise { promised_sprint }
 
-// The forecast that would have been made for `past`, and the history that it was drawn from.
-pub data Replay { past: PastMilestone, known: History, chances: List<Chance> }
+// The forecast that would have been made for `past`. Nothing is known after `last_recorded`.
+pub type Replay {
+  pub readonly past: PastMilestone,
+  pub readonly outlook: Forecast,
+  pub readonly last_recorded: Date,
+}
+  claim @outlook.milestone == @past.milestone
+  claim @outlook.history.sprints[@outlook.history.sprints.size - 1].ended == @past.as_of
 
 pub type Verdict = kept | missed | pending
-pub data JudgedPromise { date: Date, verdict: Verdict }
+pub data JudgedPromise { ahead: Int, date: Date, verdict: Verdict }
 
 pub fn replay(history: History, past: PastMilestone, horizon: Horizon) -> Replay {
+  require history.sprints.any(sprint => sprint.ended == past.as_of)
+  claim result.past == past and result.last_recorded == history.last_end()
+
   // No sprint that ended later has a say.
   claim odds.is_exact(
-    result.chances,
+    result.outlook.chances,
     history.sprints.filter(sprint => sprint.ended <= past.as_of).map(sprint => sprint.counts),
     past.milestone.items_left,
   )
-  claim result.chances.size == horizon
-  claim every sprint in result.known.sprints { sprint.ended <= past.as_of }
+  claim result.outlook.chances.size == horizon
+  claim result.outlook.history.sprints
+    == history.sprints.filter(sprint => sprint.ended <= past.as_of)
+  claim result.outlook.history.sprint_days == history.sprint_days
+  claim every sprint in result.outlook.history.sprints { sprint.ended <= past.as_of }
 
   known = history.as_of(past.as_of) else panic("a past milestone dates from a sprint's end")
-  chances = forecast.for_milestones(known, [past.milestone], horizon)[0].chances
-  Replay { past, known, chances }
+  outlook = forecast.for_milestones(known, [past.milestone], horizon)[0]
+  Replay { past, outlook, last_recorded: history.last_end() }
+}
+
+// Neither the later sprints nor what became of the milestone can change what was promised.
+pub proof fn promise_has_no_hindsight(
+  history: History,
+  other_history: History,
+  past: PastMilestone,
+  other_past: PastMilestone,
+  horizon: Horizon,
+  level: Confidence,
+) {
+  require history.sprints.any(sprint => sprint.ended == past.as_of)
+  require other_history.sprints.any(sprint => sprint.ended == past.as_of)
+  require history.as_of(past.as_of) == other_history.as_of(past.as_of)
+  require other_past.as_of == past.as_of, other_past.milestone == past.milestone
+  claim if replay(history, past, horizon).judge(level) returns one
+      and replay(other_history, other_past, horizon).judge(level) returns other {
+    one?.date == other?.date
+  }
 }
 
 // Judges a promise to be done by the end of the day `due`. Nothing is known after `last_recorded`.
@@ -42,18 +72,36 @@ fn verdict(due: Date, reached: Date?, last_recorded: Date) -> Verdict {
 }
 
 // Returns none if nothing would have been promised.
-pub fn Replay.judge(self, level: Confidence, last_recorded: Date) -> JudgedPromise? {
-  date = @known.future_end(try promised_sprint(@chances, level))
-  JudgedPromise { date, verdict: verdict(date, @past.reached, last_recorded) }
+pub fn Replay.judge(self, level: Confidence) -> JudgedPromise? {
+  claim if succeeds {
+    (result is none)
+      == every ahead in 1..@outlook.chances.size + 1 { not is_sure_by(@outlook, ahead, level) }
+  }
+
+  // The date is counted from the replay's own day, to the earliest sprint that reaches the level.
+  claim if succeeds and result is some(made) {
+    is_earliest(@outlook, made.ahead, level)
+      and is_sprints_after(made.date, @past.as_of, made.ahead, @outlook.history.sprint_days)
+  }
+
+  claim if succeeds and result is some(made) {
+    (made.verdict is :kept) == (@past.reached is some(day) and day <= made.date)
+      and (made.verdict is :pending) == (@past.reached is none and @last_recorded < made.date)
+  }
+
+  claim if @outlook.history.future_end(@outlook.chances.size) succeeds { succeeds }
+
+  FutureSprint { ahead, date, .. } = try @outlook.promise(level)
+  JudgedPromise { ahead, date, verdict: verdict(date, @past.reached, @last_recorded) }
 }
 
 // The ranked probability score: the squared gap between each sprint's chance and what happened,
 // added up over the sprints whose outcome is known. A forecast that was certain of one sprint
 // scores the number of sprints that it was off by. Returns none if no outcome is known yet.
-pub fn Replay.error(self, last_recorded: Date) -> F64? {
+pub fn Replay.error(self) -> F64? {
   var squares = List<F64>()
-  for i, chance in @chances {
-    gap = match verdict(@known.future_end(i + 1), @past.reached, last_recorded) {
+  for i, chance in @outlook.chances {
+    gap = match verdict(@outlook.history.future_end(i + 1), @past.reached, @last_recorded) {
       :kept => 1.0 - chance.to_float()
       :missed => chance.to_float()
       :pending => break

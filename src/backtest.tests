@@ -24,22 +24,22 @@ test "a replay draws from the sprints up to its day, and no others" (
 ) {
   sprints = daily((earlier + later).map(pair => (u32(pair.0), u32(pair.1))))
   replayed = replay(sprints, milestone(earlier.size, 4, none), 3)
-  expect replayed.known.last_end() == january(earlier.size)
+  expect replayed.outlook.history.last_end() == january(earlier.size)
   for ahead in 1..=3 {
-    expect replayed.chances[ahead - 1]
+    expect replayed.outlook.chances[ahead - 1]
       == chance_of(u64(count_by_listing(draws(earlier), 4, ahead)), u64(earlier.size.pow(ahead)))
   }
 }
 
-// On January 1, this forecast is certain of January 4.
-fn certain(reached: Int?) -> Replay { replay(daily([(2, 1)]), milestone(1, 3, reached), 10) }
-
-fn verdict_on(today: Int, reached: Int?) -> Verdict? {
-  certain(reached).judge(85, january(today))?.verdict
+// On January 1, this forecast is certain of January 4. The history goes on until `today`.
+fn certain(today: Size, reached: Int?, horizon: Horizon = 10) -> Replay {
+  replay(daily(List.filled(today, (u32(2), u32(1)))), milestone(1, 3, reached), horizon)
 }
 
+fn verdict_on(today: Size, reached: Int?) -> Verdict? { certain(today, reached).judge(85)?.verdict }
+
 test "a promise is kept up to its last day" {
-  expect certain(4).judge(85, january(9))?.date == january(4)
+  expect certain(9, reached: 4).judge(85)?.date == january(4)
   expect verdict_on(9, reached: each(2, 4)) == :kept
   expect verdict_on(9, reached: 5) == :missed
 }
@@ -50,22 +50,22 @@ test "an open milestone has missed its promise once that sprint has ended" {
 }
 
 test "a replay promises nothing if its horizon is too short" {
-  expect replay(daily([(2, 1)]), milestone(1, 3, 2), 2).judge(50, january(9)) is none
+  expect certain(9, reached: 2, horizon: 2).judge(50) is none
 }
 
 test "a certain forecast's error is the number of sprints that it was off by" {
   reached = each(2..10)
-  expect certain(reached).error(january(9)) == F64((reached - 4).abs())
+  expect certain(9, reached).error() == F64((reached - 4).abs())
 }
 
 test "an open milestone's error covers only the sprints that have ended" {
-  expect certain(none).error(january(1)) is none
-  expect certain(none).error(january(3)) == 0.0
-  expect certain(none).error(january(5)) == 2.0
+  expect certain(1, reached: none).error() is none
+  expect certain(3, reached: none).error() == 0.0
+  expect certain(5, reached: none).error() == 2.0
 }
 
 test "an uncertain forecast's error adds up the squared gaps" {
   // The chances are 1/2, 3/4 and 7/8, and the outcomes are 0, 1 and 1.
-  replayed = replay(daily([(1, 0), (0, 0)]), milestone(2, 1, 4), 3)
-  expect replayed.error(january(4)) == 1.0 / 4.0 + 1.0 / 16.0 + 1.0 / 64.0
+  replayed = replay(daily([(1, 0), (0, 0), (0, 0), (1, 0)]), milestone(2, 1, 4), 3)
+  expect replayed.error() == 1.0 / 4.0 + 1.0 / 16.0 + 1.0 / 64.0
 }

@@ -1,5 +1,4 @@
 // Lays out what the commands print.
-import time { Date }
 import unicode { Align, format_table }
 import ./backtest { JudgedPromise, Replay }
 import ./chance { Confidence, Percent }
@@ -127,18 +126,17 @@ pub fn scorecard(
   levels: [Confidence],
   horizon: Horizon,
 ) -> Text {
-  last_recorded = history.last_end()
   sections: List<Text> = [
     history_line(history) + "Horizon: {sprints_text(horizon)} from each forecast\n",
-    replay_table(replays, levels, last_recorded),
-    level_table(replays, levels, last_recorded),
-    mean_error_line(replays.filter_map(replay => replay.error(last_recorded))),
+    replay_table(replays, levels),
+    level_table(replays, levels),
+    mean_error_line(replays.filter_map(replay => replay.error())),
   ]
 
   sections.join("\n")
 }
 
-fn replay_table(replays: [Replay], levels: [Confidence], last_recorded: Date) -> Text {
+fn replay_table(replays: [Replay], levels: [Confidence]) -> Text {
   titles: List<Text> = ["Milestone", "As of", "History", "Items", "Reached", "Error"]
   var rows: List<List<Text>> = [titles + levels.map(level_text)]
   for replay in replays {
@@ -146,13 +144,13 @@ fn replay_table(replays: [Replay], levels: [Confidence], last_recorded: Date) ->
     facts: List<Text> = [
       past.milestone.name,
       "{past.as_of}",
-      "{replay.known.sprints.size}",
+      "{replay.outlook.history.sprints.size}",
       "{past.milestone.items_left}",
       past.reached.map(day => "{day}") else "open",
-      replay.error(last_recorded)?.to_fixed(2) else "-",
+      replay.error()?.to_fixed(2) else "-",
     ]
 
-    rows.push(facts + levels.map(level => promise_text(replay.judge(level, last_recorded))))
+    rows.push(facts + levels.map(level => promise_text(replay.judge(level))))
   }
 
   format_table(rows, [:left, :left, :right, :right, :left, :right])
@@ -162,12 +160,12 @@ fn promise_text(judged: JudgedPromise?) -> Text {
   if judged is some(made) { "{made.date} {made.verdict.name}" } else { "no promise" }
 }
 
-fn level_table(replays: [Replay], levels: [Confidence], last_recorded: Date) -> Text {
+fn level_table(replays: [Replay], levels: [Confidence]) -> Text {
   var rows: List<List<Text>> = [
     ["Confidence", "Kept", "Missed", "Pending", "No promise", "Share kept"],
   ]
   for level in levels {
-    verdicts = replays.filter_map(replay => replay.judge(level, last_recorded)?.verdict)
+    verdicts = replays.filter_map(replay => replay.judge(level)?.verdict)
     kept = verdicts.count(verdict => verdict is :kept)
     missed = verdicts.count(verdict => verdict is :missed)
     pending = verdicts.count(verdict => verdict is :pending)

@@ -1,5 +1,5 @@
 // Makes each past forecast again, and compares it with what happened.
-import time { Date }
+import time { Date, epoch_day }
 import ./chance { Confidence }
 import ./forecast { Forecast, FutureSprint, is_earliest, is_sure_by }
 import ./history { History, is_sprints_after }
@@ -99,6 +99,8 @@ pub fn Replay.judge(self, level: Confidence) -> JudgedPromise? {
 // added up over the sprints whose outcome is known. A forecast that was certain of one sprint
 // scores the number of sprints that it was off by. Returns none if no outcome is known yet.
 pub fn Replay.error(self) -> F64? {
+  claim if succeeds { (result is not none) == has_known_outcome(self) }
+
   var squares = List<F64>()
   for i, chance in @outlook.chances {
     gap = match verdict(@outlook.history.future_end(i + 1), @past.reached, @last_recorded) {
@@ -111,4 +113,11 @@ pub fn Replay.error(self) -> F64? {
   }
 
   if squares.is_empty() { none } else { squares.sum() }
+}
+
+// True if the milestone was reached, or a whole sprint has been recorded since the forecast.
+pub spec fn has_known_outcome(replayed: Replay) -> Bool {
+  replayed.past.reached is not none
+    or epoch_day(replayed.past.as_of) + replayed.outlook.history.sprint_days
+      <= epoch_day(replayed.last_recorded)
 }

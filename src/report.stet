@@ -1,10 +1,11 @@
 // Lays out what the commands print.
 import unicode { Align, format_table }
 import ./backtest { JudgedPromise, Replay }
-import ./chance { Confidence, Percent }
+import ./chance { Confidence }
 import ./forecast { Forecast }
 import ./history { History }
 import ./odds { Horizon }
+import ./score
 
 pub fn dates(
   history: History,
@@ -130,7 +131,7 @@ pub fn scorecard(
     history_line(history) + "Horizon: {sprints_text(horizon)} from each forecast\n",
     replay_table(replays, levels),
     level_table(replays, levels),
-    mean_error_line(replays.filter_map(replay => replay.error())),
+    mean_error_line(score.known_errors(replays)),
   ]
 
   sections.join("\n")
@@ -138,22 +139,32 @@ pub fn scorecard(
 
 fn replay_table(replays: [Replay], levels: [Confidence]) -> Text {
   titles: List<Text> = ["Milestone", "As of", "History", "Items", "Reached", "Error"]
-  var rows: List<List<Text>> = [titles + levels.map(level_text)]
-  for replay in replays {
-    past = replay.past
-    facts: List<Text> = [
-      past.milestone.name,
-      "{past.as_of}",
-      "{replay.outlook.history.sprints.size}",
-      "{past.milestone.items_left}",
-      past.reached.map(day => "{day}") else "open",
-      replay.error()?.to_fixed(2) else "-",
-    ]
+  rows = [titles + levels.map(level_text)] + replays.map(replay => replay_row(replay, levels))
+  format_table(rows, [:left, :left, :right, :right, :left, :right])
+}
 
-    rows.push(facts + levels.map(level => promise_text(replay.judge(level))))
+fn replay_row(replay: Replay, levels: [Confidence]) -> List<Text> {
+  claim if succeeds {
+    result.size == 6 + levels.size and every i, level in levels {
+      replay.judge(level) returns judged
+        and result[6 + i] == match judged {
+          some(made) => "{made.date} {made.verdict.name}"
+          none => "no promise"
+        }
+    }
   }
 
-  format_table(rows, [:left, :left, :right, :right, :left, :right])
+  past = replay.past
+  facts: List<Text> = [
+    past.milestone.name,
+    "{past.as_of}",
+    "{replay.outlook.history.sprints.size}",
+    "{past.milestone.items_left}",
+    past.reached.map(day => "{day}") else "open",
+    replay.error()?.to_fixed(2) else "-",
+  ]
+
+  facts + levels.map(level => promise_text(replay.judge(level)))
 }
 
 fn promise_text(judged: JudgedPromise?) -> Text {
@@ -161,21 +172,29 @@ fn promise_text(judged: JudgedPromise?) -> Text {
 }
 
 fn level_table(replays: [Replay], levels: [Confidence]) -> Text {
-  var rows: List<List<Text>> = [
-    ["Confidence", "Kept", "Missed", "Pending", "No promise", "Share kept"],
-  ]
-  for level in levels {
-    verdicts = replays.filter_map(replay => replay.judge(level)?.verdict)
-    kept = verdicts.count(verdict => verdict is :kept)
-    missed = verdicts.count(verdict => verdict is :missed)
-    pending = verdicts.count(verdict => verdict is :pending)
-    unpromised = replays.size - verdicts.size
-    share =
-      Percent.from_ratio(100 * kept, kept + missed, :down).map(percent => "{percent}%") else "-"
-    rows.push([level_text(level), "{kept}", "{missed}", "{pending}", "{unpromised}", share])
+  titles: List<Text> = ["Confidence", "Kept", "Missed", "Pending", "No promise", "Share kept"]
+  format_table([titles] + levels.map(level => level_row(replays, level)), [Align.right; 6])
+}
+
+fn level_row(replays: [Replay], level: Confidence) -> List<Text> {
+  claim if score.totals(replays, level) returns totals {
+    succeeds
+      and result[1] == "{totals.kept}"
+      and result[2] == "{totals.missed}"
+      and result[3] == "{totals.pending}"
+      and result[4] == "{totals.unpromised}"
+      and result[5] == if totals.share_kept() is some(share) { "{share}%" } else { "-" }
   }
 
-  format_table(rows, [Align.right; 6])
+  totals = score.totals(replays, level)
+  [
+    level_text(level),
+    "{totals.kept}",
+    "{totals.missed}",
+    "{totals.pending}",
+    "{totals.unpromised}",
+    totals.share_kept().map(share => "{share}%") else "-",
+  ]
 }
 
 fn mean_error_line(errors: [F64]) -> Text {

@@ -1,0 +1,62 @@
+// Adds up what became of the replayed forecasts.
+import ./backtest { Replay, Verdict }
+import ./chance { Confidence, Percent }
+
+// How many of the forecasts ended each way, at one confidence level.
+pub data Totals { kept: Size, missed: Size, pending: Size, unpromised: Size }
+
+pub fn totals(replays: [Replay], level: Confidence) -> Totals {
+  // Each forecast is counted once, under its own verdict.
+  claim if succeeds {
+    result.kept + result.missed + result.pending + result.unpromised == replays.size
+  }
+
+  claim if succeeds {
+    result.kept == replays.count(replay => ends_as(replay, level, :kept))
+      and result.missed == replays.count(replay => ends_as(replay, level, :missed))
+      and result.pending == replays.count(replay => ends_as(replay, level, :pending))
+      and result.unpromised == replays.count(replay => replay.judge(level) returns none)
+  }
+
+  var found = Totals { kept: 0, missed: 0, pending: 0, unpromised: 0 }
+  for replay in replays {
+    match replay.judge(level)?.verdict {
+      some(:kept) => found.kept += 1
+      some(:missed) => found.missed += 1
+      some(:pending) => found.pending += 1
+      none => found.unpromised += 1
+    }
+  }
+
+  found
+}
+
+spec fn ends_as(replay: Replay, level: Confidence, verdict: Verdict) -> Bool {
+  replay.judge(level) returns some(made) and made.verdict == verdict
+}
+
+// The share of the settled promises that were kept, or none if no promise is settled.
+pub fn Totals.share_kept(self) -> Percent? {
+  claim (result is none) == (@kept + @missed == 0)
+
+  // It's rounded down, so that the method never looks better than it was.
+  claim if result is some(share) {
+    share.units * (@kept + @missed) <= 10_000 * @kept < (share.units + 1) * (@kept + @missed)
+  }
+
+  Percent.from_ratio(100 * @kept, @kept + @missed, :down)
+}
+
+// The errors that go into the mean: one for each forecast that has a known outcome.
+pub fn known_errors(replays: [Replay]) -> List<F64> {
+  claim if succeeds {
+    result.size == replays.count(replay => backtest.has_known_outcome(replay))
+  }
+
+  var errors = List<F64>()
+  for replay in replays {
+    if replay.error() is some(error) { errors.push(error) }
+  }
+
+  errors
+}

@@ -1,0 +1,28 @@
+import ./history
+import ./past_milestones
+
+// Every sprint finishes one item, so each forecast is certain of one day for each item.
+fn replays_of(rows: Str) -> List<Replay> {
+  past = history.parse("ended,finished,added\n2026-01-01,1,0\n2026-01-02,1,0\n2026-01-03,1,0", none)
+  past_milestones.parse("milestone,as_of,items_left,reached\n{rows}", past)
+    .map(milestone => backtest.replay(past, milestone, 3))
+}
+
+test "each forecast is counted under its own verdict" {
+  replays = replays_of("""
+    Early,2026-01-01,3,2026-01-02
+    On the day,2026-01-01,2,2026-01-03
+    Late,2026-01-01,1,2026-01-03
+    Due today,2026-01-02,1,
+    Due tomorrow,2026-01-02,2,
+    Just forecast,2026-01-03,1,
+    Too far,2026-01-01,4,2026-01-02
+    """)
+  expect totals(replays, 100) == Totals { kept: 2, missed: 2, pending: 2, unpromised: 1 }
+  expect known_errors(replays) == [2.0, 0.0, 1.0, 1.0, 0.0, 3.0]
+}
+
+test "the share kept is rounded down, and leaves out what isn't settled" {
+  expect Totals { kept: 2, missed: 1, pending: 5, unpromised: 7 }.share_kept() == 66.66
+  expect Totals { kept: 0, missed: 0, pending: 5, unpromised: 7 }.share_kept() is none
+}

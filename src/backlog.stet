@@ -1,28 +1,117 @@
 // The items that are still to do, in order, and the milestones that they lead to.
-import unicode
+import unicode { name_key }
 import ./sheet { Invalid }
 
 pub data Milestone { name: Text, items_left: Size }
 
-// Returns the milestones, nearest first. Work is done in order, so a milestone needs every item
-// down to the last one that names it. The end of the backlog is a milestone even if it isn't named.
+const whole_backlog = "(whole backlog)"
+
 pub fn parse(text: Str) -> List<Milestone> {
+  // Every row counts as one item, in the file's order.
+  claim if succeeds {
+    sheet.rows(text, ["item", "milestone"]) returns rows
+      and result == milestones_in(rows.map(row => row.cell("milestone")))
+  }
+
   rows = sheet.rows(text, ["item", "milestone"])
   if rows.is_empty() { fail Invalid { message: "there are no items to forecast" } }
-
-  var by_name = Map<Text, Milestone>()
-  for i, row in rows {
+  for row in rows {
     if row.cell("item").is_empty() { fail row.invalid("item can't be blank") }
-    name = row.cell("milestone")
-    if not name.is_empty() {
-      by_name[unicode.name_key(name)] = Milestone { name, items_left: i + 1 }
+  }
+
+  milestones_in(rows.map(row => row.cell("milestone")))
+}
+
+// Takes the milestone that each item names, which may be blank, and returns the milestones, nearest
+// first. Work is done in order, so a milestone needs every item down to the last one that names it.
+// The end of the backlog is a milestone even if it isn't named.
+fn milestones_in(names: [Text]) -> List<Milestone> {
+  require names.size > 0
+  claim every milestone in result { is_counted_right(milestone, names) }
+
+  // No milestone is left out, or looks done while one of its items is still to do.
+  claim every i, name in names {
+    name.is_empty() or any milestone in result {
+      name_key(milestone.name) == name_key(name) and i < milestone.items_left
     }
   }
 
-  var milestones = by_name.values().sorted_by(milestone => milestone.items_left)
-  if not milestones.any(milestone => milestone.items_left == rows.size) {
-    milestones.push(Milestone { name: "(whole backlog)", items_left: rows.size })
+  claim every i in 0..result.size {
+    every j in 0..i { result[j].items_left < result[i].items_left }
+  }
+
+  claim result.size > 0 and result[result.size - 1].items_left == names.size
+
+  last_named = last_items(names)
+  var milestones = List<Milestone>()
+  for at, name in names {
+    invariant every milestone in milestones {
+      milestone.items_left <= at
+        and is_counted_right(milestone, names)
+        and not names[milestone.items_left - 1].is_empty()
+    }
+
+    invariant every i in 0..milestones.size {
+      every j in 0..i { milestones[j].items_left < milestones[i].items_left }
+    }
+
+    invariant every i in 0..at {
+      not is_last_named(names, i) or any milestone in milestones { milestone.items_left == i + 1 }
+    }
+
+    if not name.is_empty() and last_named.get(name_key(name)) == at {
+      milestones.push(Milestone { name, items_left: at + 1 })
+    }
+  }
+
+  if names[names.size - 1].is_empty() {
+    milestones.push(Milestone { name: whole_backlog, items_left: names.size })
   }
 
   milestones
+}
+
+// Returns the index of the last item that names each milestone, by the name's key.
+fn last_items(names: [Text]) -> Map<Text, Int> {
+  claim every i, name in names {
+    name.is_empty()
+      or result.get(name_key(name)) is some(last)
+        and i <= last < names.size
+        and not names[last].is_empty()
+        and name_key(names[last]) == name_key(name)
+  }
+
+  var last_named = Map<Text, Int>()
+  for at, name in names {
+    invariant every i in 0..at {
+      names[i].is_empty()
+        or last_named.get(name_key(names[i])) is some(last)
+          and i <= last < at
+          and not names[last].is_empty()
+          and name_key(names[last]) == name_key(names[i])
+    }
+
+    if not name.is_empty() { last_named[name_key(name)] = at }
+  }
+
+  last_named
+}
+
+// True if the count ends at the last item that names the milestone, or at the backlog's unnamed
+// end.
+spec fn is_counted_right(milestone: Milestone, names: [Text]) -> Bool {
+  count = milestone.items_left
+  if not (1 <= count <= names.size) { return false }
+  if names[count - 1].is_empty() {
+    return count == names.size and milestone.name == whole_backlog
+  }
+
+  names[count - 1] == milestone.name and is_last_named(names, count - 1)
+}
+
+// True if this item names a milestone that no later item does.
+spec fn is_last_named(names: [Text], index: Int) -> Bool {
+  0 <= index < names.size and not names[index].is_empty() and every later in index + 1..names.size {
+    names[later].is_empty() or name_key(names[later]) != name_key(names[index])
+  }
 }

@@ -18,3 +18,34 @@ test "an empty backlog or a blank item is refused" {
   expect milestones("") == "there are no items to forecast"
   expect milestones("a,\n,Pilot") == "line 3: item can't be blank"
 }
+
+// Two of the milestones have more than one spelling.
+table Label  | cell: Str     | milestone: Int {
+  blank      | ""            | 0
+  spaces     | "  "          | 0
+  pilot      | "Pilot"       | 1
+  loud_pilot | "PILOT"       | 1
+  cafe       | "Caf\u{e9}"   | 2
+  split_cafe | "cafe\u{301}" | 2
+  plain_cafe | "Cafe"        | 3
+}
+
+test "matches a backlog that's worked through an item at a time" (first: Label, rest: List<Label>) {
+  var to_do = [first] + rest, done = 0, expected = List<Text>()
+  rows = to_do.map(label => "a,{label.cell}\n").join("")
+  while not to_do.is_empty() {
+    label = to_do.remove(0)
+    done += 1
+    if label.milestone == 0 {
+      if to_do.is_empty() { expected.push("(whole backlog)={done}") }
+    } else if to_do.all(later => later.milestone != label.milestone) {
+      expected.push("{label.cell}={done}")
+    }
+  }
+
+  expect milestones(rows) == expected.join(" ")
+}
+
+test "a blank row isn't an item, and an item of several lines is just one" {
+  expect milestones("a,\n\n,\n\"b\nc, d\",Pilot\n,\n") == "Pilot=2"
+}

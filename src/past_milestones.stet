@@ -1,6 +1,6 @@
 // The record of earlier milestones: what was known of each at the time, and what became of it.
 import time { Date }
-import unicode
+import unicode { name_key }
 import ./backlog { Milestone }
 import ./history { History }
 import ./sheet { Invalid, Row }
@@ -9,10 +9,35 @@ import ./sheet { Invalid, Row }
 pub data PastMilestone { milestone: Milestone, as_of: Date, reached: Date? }
 
 pub fn parse(text: Str, history: History) -> List<PastMilestone> {
+  from_rows(sheet.rows(text, ["milestone", "as_of", "items_left", "reached"]), history)
+}
+
+fn from_rows(rows: [Row], history: History) -> List<PastMilestone> {
+  // Each row is one forecast to check, and no forecast is there twice.
+  claim if succeeds {
+    result.size == rows.size
+      and every i, row in rows { parse_row(row, history) returns past and result[i] == past }
+  }
+
+  claim if succeeds {
+    every i in 0..result.size {
+      every j in 0..i { not is_same_forecast(result[i], result[j]) }
+    }
+  }
+
   var found = List<PastMilestone>(), seen = Set<(Text, Date)>()
-  for row in sheet.rows(text, ["milestone", "as_of", "items_left", "reached"]) {
+  for at, row in rows {
+    invariant found.size == at and every i in 0..at {
+      parse_row(rows[i], history) returns past and found[i] == past
+    }
+
+    invariant every earlier in found { seen.has((name_key(earlier.milestone.name), earlier.as_of)) }
+    invariant every i in 0..found.size {
+      every j in 0..i { not is_same_forecast(found[i], found[j]) }
+    }
+
     past = parse_row(row, history)
-    if not seen.add((unicode.name_key(past.milestone.name), past.as_of)) {
+    if not seen.add((name_key(past.milestone.name), past.as_of)) {
       fail row.invalid("this milestone is already listed as of {past.as_of}")
     }
 
@@ -26,7 +51,25 @@ pub fn parse(text: Str, history: History) -> List<PastMilestone> {
   found
 }
 
+spec fn is_same_forecast(a: PastMilestone, b: PastMilestone) -> Bool {
+  a.as_of == b.as_of and name_key(a.milestone.name) == name_key(b.milestone.name)
+}
+
 fn parse_row(row: Row, history: History) -> PastMilestone {
+  claim if succeeds {
+    result.as_of == row.date("as_of")
+      and result.milestone.items_left == row.count("items_left")
+      and if row.cell("reached").is_empty() {
+        result.reached is none
+      } else {
+        result.reached == row.date("reached")
+      }
+  }
+
+  // It can be replayed, and its outcome wasn't known on its day, but is within the record.
+  claim if succeeds { history.sprints.any(sprint => sprint.ended == result.as_of) }
+  claim if succeeds and result.reached is some(day) { result.as_of < day <= history.last_end() }
+
   name = row.cell("milestone")
   if name.is_empty() { fail row.invalid("milestone can't be blank") }
 

@@ -11,7 +11,7 @@ pub type Row { line: Int, cells: Map<Text, Text> }
 
 // Columns are found by name, whatever their case or order, and any others are ignored.
 pub fn rows(text: Str, columns: [Str]) -> List<Row> {
-  var reader = csv.reader(text, csv.guess_separator(text))
+  var reader = csv.reader(text, find_separator(text, columns))
   if not next_row(edit reader) { return [] }
   headings = reader.row.map(heading => unicode.name_key(heading))
   positions = columns.map(column => find_column(headings, column))
@@ -43,6 +43,21 @@ pub fn Row.count(self, column: Str) -> u32 {
 
 pub fn Row.date(self, column: Str) -> Date {
   Date.parse(@cell(column)) else fail @invalid("{column} must be a date such as 2026-01-31")
+}
+
+const separators: [csv.Separator; 4] = [',', ';', '\t', '|']
+
+// The library's guess doesn't know the headings, and can be misled by a blank row or by punctuation
+// in the cells. So it's only used to word the refusal of a file that lacks a column.
+fn find_separator(text: Str, columns: [Str]) -> csv.Separator {
+  for separator in separators {
+    var reader = csv.reader(text, separator)
+    has_headings = next_row(edit reader) catch _ { continue }
+    headings = reader.row.map(heading => unicode.name_key(heading))
+    if has_headings and columns.all(column => headings.has(column)) { return separator }
+  }
+
+  csv.guess_separator(text)
 }
 
 // Skips rows with nothing in them, which a spreadsheet saves as ",,".

@@ -11,6 +11,14 @@ test "a spreadsheet's export is read" {
   expect read_back(text) == "2026-01-09=8 2026-01-23=0"
 }
 
+test "a blank row at the top doesn't hide the separator" {
+  expect read_back("  \nday|size\n2026-01-09|8\n") == "2026-01-09=8"
+}
+
+test "nor does punctuation in the cells" {
+  expect read_back("day;size;Smith, J, Ltd, UK\n2026-01-09;8;a, b, c, d\n") == "2026-01-09=8"
+}
+
 test "each column has to be there once" {
   expect read_back("day\n") == `no column is named "size"`
   expect read_back("day,size,Size\n") == `more than one column is named "size"`
@@ -24,4 +32,64 @@ test "a bad row is refused, with its line" {
   expect read_back("day,size\n2026-01-09,1,000") == "line 2: expected 2 cells, but found 3"
   expect read_back("day,size\n2026-01-09") == "line 2: expected 2 cells, but found 1"
   expect read_back("day,size\n2026-01-09,\"1") == "line 2: a quote isn't closed"
+}
+
+table Mark  | text: Str {
+  comma     | ","
+  semicolon | ";"
+  tab       | "\t"
+  bar       | "|"
+}
+
+// Cells that could be mistaken for the file's own punctuation.
+table Cell   | text: Str {
+  word       | "Pay"
+  empty      | ""
+  commas     | "Smith, J, Ltd"
+  semicolons | "a;b;c;d;e"
+  bars       | "a|b|c|d|e"
+  quotes     | `a 5" screen`
+  two_lines  | "one\ntwo"
+  hash       | "#12"
+}
+
+type Blank = no_row | empty_line | spaces | empty_cells
+data Layout { mark: Mark, is_swapped: Bool, has_cr: Bool, has_bom: Bool, other_heading: Cell }
+data Entry { blank_above: Blank, item: Cell, note: Cell, other: Cell }
+
+// Quotes only the cells that need it, as a spreadsheet does.
+fn written(layout: Layout, blank_above: Blank, item: Str, note: Str, other: Str) -> Text {
+  mark = layout.mark.text
+  end = if layout.has_cr { "\r\n" } else { "\n" }
+  cells: List<Text> = if layout.is_swapped { [other, note, item] } else { [item, note, other] }
+  quoted = cells.map(cell => {
+    needs_quotes = cell.contains(mark) or cell.contains("\"") or cell.contains("\n")
+    if needs_quotes { "\"{cell.replace("\"", "\"\"")}\"" } else { cell }
+  })
+
+  above: Text = match blank_above {
+    :no_row => ""
+    :empty_line => end
+    :spaces => "  {end}"
+    :empty_cells => "{mark}{mark}{end}"
+  }
+
+  above + quoted.join(mark) + end
+}
+
+test "whatever a spreadsheet writes is read back" (
+  layout: Layout,
+  blank_at_top: Blank,
+  entries: List<Entry>,
+) {
+  var text: Text = if layout.has_bom { "\u{feff}" } else { "" }
+  text += written(layout, blank_at_top, "Item", "NOTE", layout.other_heading.text)
+  for entry in entries {
+    text += written(layout, entry.blank_above, entry.item.text, entry.note.text, entry.other.text)
+  }
+
+  filled =
+    entries.filter(entry => [entry.item, entry.note, entry.other].any(cell => cell != :empty))
+  expect rows(text, ["item", "note"]).map(row => "{row.cell("item")}={row.cell("note")}")
+    == filled.map(entry => "{entry.item.text}={entry.note.text}")
 }

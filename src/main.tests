@@ -1,6 +1,7 @@
 // These tests run the real main on a simulated machine.
 import server/scenarios { CommandResult, run_command, start_command, write_file }
 import ./helpers { ShortHistory, ShortHorizon, count_by_listing, draws }
+import ./plain_model { Hundredths, Record, Team, two_places }
 
 // Each sprint is a coin toss between a gain of 2 items and none, so the odds can be checked by
 // hand.
@@ -175,6 +176,76 @@ test "check gives no score before any outcome is known" with scenarios {
 
       Mean error: no outcome is known yet
       """)
+  })
+}
+
+// Runs a command on the team's history, and returns its lines without their padding.
+fn words_printed(team: Team, command: Str, levels: [Hundredths]) -> List<Text> {
+  write_file("sprints", team.sprints_file())
+  var line = "{command} --horizon {team.horizon}"
+  if team.past.size == 1 { line.add(" --sprint-days {team.sprint_days}") }
+  for level in levels { line.add(" -c {two_places(level)}") }
+
+  ran = run_command(line)
+  expect (ran.exit_code, ran.stderr) == (0, "")
+  ran.stdout.lines().map(row => row.words().list().join(" "))
+}
+
+type ChosenLevels = List<Hundredths> where 1 <= it.size <= 3
+type Stages = List<ItemCount> where 1 <= it.size <= 3
+
+fn in_order(levels: ChosenLevels) -> List<Hundredths> {
+  var sorted = levels.sorted()
+  sorted.dedup()
+  sorted
+}
+
+test "forecast and chances print what the plain model does" (
+  team: Team,
+  stages: Stages,
+  levels: ChosenLevels,
+) with scenarios {
+  var items = "item,milestone\n", milestones = List<(Text, Int)>()
+  for i, count in stages {
+    items.add("a,\n".repeat(count - 1) + "a,M{i}\n")
+    milestones.push(("M{i}", stages[..i + 1].sum(size => Int(size))))
+  }
+
+  with_tool(() => {
+    write_file("backlog", items)
+    expect words_printed(team, "forecast sprints backlog", levels)
+      == team.forecast(milestones, in_order(levels))
+    expect words_printed(team, "chances sprints backlog", []) == team.chances(milestones, false)
+    expect words_printed(team, "chances sprints backlog --exact", [])
+      == team.chances(milestones, true)
+  })
+}
+
+// A milestone is reached on a sprint's last day, or the day before or after, or is still open.
+type Offset = Int where -1 <= it <= 1
+data PastRow { sprint: u8, items: ItemCount, reached: (ShortHorizon, Offset)? }
+type PastRows = List<PastRow> where 1 <= it.size <= 6
+
+test "check prints what the plain model does" (team: Team, rows: PastRows, levels: ChosenLevels)
+    with scenarios {
+  var text = "{past_header}", records = List<Record>()
+  for i, row in rows {
+    known = 1 + Int(row.sprint) % team.past.size
+    var reached: Int? = none
+    if row.reached is some((sprints, offset)) {
+      day = team.end_of(known + sprints) + offset
+      if team.end_of(known) < day <= team.end_of(team.past.size) { reached = day }
+    }
+
+    reached_cell = reached.map(day => team.date(day)) else ""
+    text.add("M{i},{team.date(team.end_of(known))},{row.items},{reached_cell}\n")
+    records.push(Record { name: "M{i}", known, items: row.items, reached })
+  }
+
+  with_tool(() => {
+    write_file("past", text)
+    expect words_printed(team, "check sprints past", levels)
+      == team.check(records, in_order(levels))
   })
 }
 

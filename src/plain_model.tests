@@ -1,0 +1,188 @@
+// A slow version of all three reports, written from README.md. It lists every future, and walks
+// the calendar a day at a time. It returns lines of words, and leaves out the tables' padding.
+import ./helpers { ShortHistory, ShortHorizon, count_by_listing, draws }
+
+// These are shortly before a new year, a leap day, and a century that has none.
+pub table FirstEnd | year: Int | month: Int | day: Int {
+  new_year         | 2026      | 12         | 28
+  leap_day         | 2028      | 2          | 24
+  century          | 2100      | 2          | 24
+}
+
+pub type SprintLength = Int where 1 <= it <= 31
+pub type Hundredths = Int where 1 <= it <= 10_000
+
+// Days are counted from the first sprint's end, which is day 0.
+pub data Team {
+  past: ShortHistory,
+  first_end: FirstEnd,
+  sprint_days: SprintLength,
+  horizon: ShortHorizon,
+}
+
+pub fn Team.date(self, days: Int) -> Text {
+  var year = @first_end.year, month = @first_end.month, day = @first_end.day
+  for _ in 0..days {
+    is_leap = year % 4 == 0 and (year % 100 != 0 or year % 400 == 0)
+    month_days = [31, if is_leap { 29 } else { 28 }, 31, 30, 31, 30, 31, 31, 30, 31, 30, 31]
+    day += 1
+    if day > month_days[month - 1] {
+      day = 1
+      month += 1
+    }
+
+    if month > 12 {
+      month = 1
+      year += 1
+    }
+  }
+
+  "{year}-{month.zero_pad(2)}-{day.zero_pad(2)}"
+}
+
+// The day on which a sprint ends, where the first is sprint 1.
+pub fn Team.end_of(self, number: Int) -> Int { (number - 1) * @sprint_days }
+
+pub fn Team.sprints_file(self) -> Text {
+  var text = "ended,finished,added\n"
+  for i, (finished, added) in @past { text.add("{@date(@end_of(i + 1))},{finished},{added}\n") }
+  text
+}
+
+// The favorable and the possible futures, if they're drawn from the first `known` sprints.
+fn Team.odds(self, known: Int, items: Int, ahead: Int) -> (Int, Int) {
+  (count_by_listing(draws(@past)[..known], items, ahead), known.pow(ahead))
+}
+
+fn Team.promise(self, known: Int, items: Int, level: Hundredths) -> Int? {
+  for ahead in 1..=Int(@horizon) {
+    (favorable, possible) = @odds(known, items, ahead)
+    if favorable * 10_000 >= level * possible { return ahead }
+  }
+
+  none
+}
+
+pub fn two_places(hundredths: Int) -> Text { "{hundredths / 100}.{(hundredths % 100).zero_pad(2)}" }
+
+// These histories are too short for any chance to be below 0.01%.
+fn percent(odds: (Int, Int)) -> Text { "{two_places(odds.0 * 10_000 / odds.1)}%" }
+
+fn fraction(odds: (Int, Int)) -> Text {
+  common = odds.0.gcd(odds.1)
+  "{odds.0 / common}/{odds.1 / common}"
+}
+
+fn level_name(level: Hundredths) -> Text {
+  if level % 100 == 0 { "{level / 100}%" } else { "{two_places(level).trim_suffix("0")}%" }
+}
+
+fn counted(count: Int, noun: Str) -> Text {
+  if count == 1 { "1 {noun}" } else { "{count} {noun}s" }
+}
+
+fn Team.history_line(self) -> Text {
+  last_end = @date(@end_of(@past.size))
+  "History: {counted(@past.size, "sprint")} of {counted(@sprint_days, "day")}, to {last_end}"
+}
+
+fn Team.heading(self) -> List<Text> {
+  horizon_end = @date(@end_of(@past.size + @horizon))
+  [@history_line(), "Horizon: {counted(@horizon, "sprint")}, to {horizon_end}", ""]
+}
+
+// Each milestone is its name and its number of items. The levels are in order.
+pub fn Team.forecast(self, milestones: [(Text, Int)], levels: [Hundredths]) -> List<Text> {
+  var lines = @heading()
+  lines.push("Milestone Items Confidence Sprints Date Chance")
+  for (name, items) in milestones {
+    for level in levels {
+      answer = if @promise(@past.size, items, level) is some(ahead) {
+        "{ahead} {@date(@end_of(@past.size + ahead))} {percent(@odds(@past.size, items, ahead))}"
+      } else {
+        "- no promise {percent(@odds(@past.size, items, @horizon))} at the horizon"
+      }
+
+      lines.push("{name} {items} {level_name(level)} {answer}")
+    }
+  }
+
+  lines
+}
+
+pub fn Team.chances(self, milestones: [(Text, Int)], is_exact: Bool) -> List<Text> {
+  var lines = @heading()
+  lines.push("Sprints Date {milestones.map(milestone => milestone.0).join(" ")}")
+  for ahead in 1..=Int(@horizon) {
+    odds = milestones.map(milestone => @odds(@past.size, milestone.1, ahead))
+    cells = if is_exact { odds.map(fraction) } else { odds.map(percent) }
+    lines.push("{ahead} {@date(@end_of(@past.size + ahead))} {cells.join(" ")}")
+  }
+
+  lines
+}
+
+// A forecast that was made at the end of sprint `known`, and the day that it came true.
+pub data Record { name: Text, known: Int, items: Int, reached: Int? }
+
+fn Team.verdict(self, record: Record, ahead: Int) -> Text {
+  due = @end_of(record.known + ahead)
+  if record.reached is some(day) and day <= due { return "kept" }
+  if record.known + ahead <= @past.size { "missed" } else { "pending" }
+}
+
+fn Team.error(self, record: Record) -> F64? {
+  var squares = List<F64>()
+  for ahead in 1..=Int(@horizon) {
+    verdict = @verdict(record, ahead)
+    if verdict == "pending" { continue }
+    (favorable, possible) = @odds(record.known, record.items, ahead)
+    outcome = if verdict == "kept" { 1.0 } else { 0.0 }
+    gap = outcome - F64(favorable) / F64(possible)
+    squares.push(gap * gap)
+  }
+
+  if squares.is_empty() { none } else { squares.sum() }
+}
+
+fn Team.replay_line(self, record: Record, levels: [Hundredths]) -> Text {
+  reached = record.reached.map(day => @date(day)) else "open"
+  error = @error(record)?.to_fixed(2) else "-"
+  promises = levels.map(level => {
+    ahead = @promise(record.known, record.items, level) else return "no promise"
+    "{@date(@end_of(record.known + ahead))} {@verdict(record, ahead)}"
+  })
+
+  as_of = @date(@end_of(record.known))
+  "{record.name} {as_of} {record.known} {record.items} {reached} {error} {promises.join(" ")}"
+}
+
+fn Team.totals_line(self, records: [Record], level: Hundredths) -> Text {
+  verdicts = records.map(record => {
+    @promise(record.known, record.items, level).map(ahead => @verdict(record, ahead)) else "none"
+  })
+
+  totals = ["kept", "missed", "pending", "none"].map(kind => verdicts.count(each => each == kind))
+  settled = totals[0] + totals[1]
+  share = if settled == 0 { "-" } else { percent((totals[0], settled)) }
+  "{level_name(level)} {totals.map(total => "{total}").join(" ")} {share}"
+}
+
+pub fn Team.check(self, records: [Record], levels: [Hundredths]) -> List<Text> {
+  var lines: List<Text> = [
+    @history_line(),
+    "Horizon: {counted(@horizon, "sprint")} from each forecast",
+    "",
+    "Milestone As of History Items Reached Error {levels.map(level_name).join(" ")}",
+  ]
+  for record in records { lines.push(@replay_line(record, levels)) }
+  lines.push("")
+  lines.push("Confidence Kept Missed Pending No promise Share kept")
+  for level in levels { lines.push(@totals_line(records, level)) }
+  lines.push("")
+
+  errors = records.filter_map(record => @error(record))
+  if errors.is_empty() { return lines + ["Mean error: no outcome is known yet"] }
+  mean = errors.sum() / F64(errors.size)
+  lines + ["Mean error: {mean.to_fixed(2)} sprints, over {counted(errors.size, "forecast")}"]
+}

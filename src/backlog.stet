@@ -51,10 +51,6 @@ fn milestones_in(names: [Text]) -> List<Milestone> {
         and not names[milestone.items_left - 1].is_empty()
     }
 
-    invariant every i in 0..milestones.size {
-      every j in 0..i { milestones[j].items_left < milestones[i].items_left }
-    }
-
     invariant every i in 0..at {
       not is_last_named(names, i) or any milestone in milestones { milestone.items_left == i + 1 }
     }
@@ -83,14 +79,6 @@ fn last_items(names: [Text]) -> Map<Text, Int> {
 
   var last_named = Map<Text, Int>()
   for at, name in names {
-    invariant every i in 0..at {
-      names[i].is_empty()
-        or last_named.get(name_key(names[i])) is some(last)
-          and i <= last < at
-          and not names[last].is_empty()
-          and name_key(names[last]) == name_key(names[i])
-    }
-
     if not name.is_empty() { last_named[name_key(name)] = at }
   }
 

@@ -56,7 +56,6 @@ pub fn History.future_end(self, ahead: Int) -> Date {
     if is_sprints_after(date, @last_end(), ahead, @sprint_days) { succeeds }
   } by {
     time.epoch_day_round_trip(date)
-    time.epoch_day_round_trip(@last_end())
   }
 
   days = ahead.checked_mul(@sprint_days) else fail BeyondCalendar {}

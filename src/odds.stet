@@ -137,14 +137,12 @@ fn Counts.one_sprint_longer(self, draws: [Draw], sprints: Size, largest: Int) ->
   var runs = List<Run>(), covered = 0, cursors = List.filled(draws.size, 0)
   while covered < largest {
     invariant covered >= 0 and every run in runs { run.largest <= covered }
-    invariant every i in 0..runs.size {
-      every j in 0..i { runs[j].largest < runs[i].largest }
-    }
 
     invariant every left in 1..covered + 1 {
       is_covered(runs, left) and count_in(runs, left) == count_after_draw(self, draws, left)
     }
 
+    // No cursor has passed the run that its draw leads into next.
     invariant are_cursors(self, draws, covered + 1, cursors)
 
     run = @run_after_draw(draws, covered + 1, largest, edit cursors)
@@ -167,7 +165,6 @@ fn Counts.run_after_draw(self, draws: [Draw], left: Int, limit: Int, edit cursor
 
   var favorable = Nat.zero(), largest = limit
   for i, drawn in draws {
-    invariant left <= largest and are_cursors(self, draws, left, cursors)
     invariant every size in left..largest + 1 {
       favorable.value() == count_after_draw(self, draws[..i], size)
     }

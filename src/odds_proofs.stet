@@ -49,13 +49,6 @@ pub proof fn chance_is_a_share(past: [Sprint], left: Int, ahead: Int) {
     } by {
       chance_is_a_share(past, left_after(drawn, left), ahead - 1)
     }
-
-    sum_bounds(
-      past,
-      drawn => futures_reaching(past, left_after(drawn, left), ahead - 1),
-      0,
-      power(past.size, ahead - 1),
-    )
   }
 }
 

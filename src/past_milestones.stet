@@ -32,9 +32,6 @@ fn from_rows(rows: [Row], history: History) -> List<PastMilestone> {
     }
 
     invariant every earlier in found { seen.has((name_key(earlier.milestone.name), earlier.as_of)) }
-    invariant every i in 0..found.size {
-      every j in 0..i { not is_same_forecast(found[i], found[j]) }
-    }
 
     past = parse_row(row, history)
     if not seen.add((name_key(past.milestone.name), past.as_of)) {

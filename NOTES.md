@@ -10,6 +10,12 @@
 - **What does scoring the method mean?** It's taken to mean how many promises were kept at each
   confidence level, and how far the chances were from what happened. The coach gives the number of
   items that were left at the time, since working it out from later sprints would use hindsight.
+- **Should a promise count before its date?** One that was kept early counts at once, while an open
+  one with the same date is pending and left out. So *Share kept* leans high while many promises
+  aren't yet due. Counting only those that are due would be fairer, but slower to give a score.
+- **How much memory may a run use?** The spec gives no limit, and exact odds can need any amount.
+  It's taken to be about 1 GB unless `--memory` says otherwise. Work that needs more is refused, and
+  is never rounded to fit.
 
 ## Rules that must always hold
 1. The same files and options always give the same forecast.
@@ -19,13 +25,17 @@
    the horizon is too short.
 5. A check on a past forecast uses only the history that was available then.
 6. No chance is shown as better than it is.
+7. A milestone's count includes every item down to the last one that names it.
+8. A date and a chance that are shown together belong to the same sprint.
+9. The totals count each past forecast once at each level.
 
 ## Other rules
 - The sprints' last days have to be evenly spaced. A gap is refused, so a break has to be listed as
   sprints, which are then drawn like any others.
 - A forecast starts from the last listed sprint, and never looks at today's date.
+- A sprint's length is taken to be known from the start, so a forecast can be checked from the first
+  sprint's end, though the length comes from the gap after it.
 - A count is a whole number up to 4,294,967,295. A horizon that runs past the year 9999 is refused.
-- Work that needs more memory than `--memory` allows is refused, and is never rounded to fit.
 - A confidence level is above 0 and at most 100, with up to two decimal places. A chance that equals
   it reaches it. Levels are shown lowest first, and once each.
 - A `no promise` row of a forecast shows the chance at the horizon.

@@ -80,26 +80,50 @@ happened, added up over the horizon's sprints whose outcome is known. 0 is perfe
 that was certain but two sprints off scores 2. An open milestone's error can still grow.
 
 ## What's proved, and what's tested
-Proved, for every input:
-- Each chance is exactly the share of possible futures that reach the milestone by that sprint, with
-  a sprint's finished and added counts drawn together.
-- More time never lowers a chance, and more work never raises one.
-- The sprint that's chosen from those chances is the earliest that reaches the level, and there's
-  none just when no sprint in the horizon does. A higher level never gets an earlier sprint.
-- Turning a chance into a percentage rounds it down, by less than 0.01.
-- A past forecast's chances come from just the sprints that had ended by its day.
-- Given its date, a promise is kept just when the milestone was reached by then, and pending just
-  when the milestone is open and the date is after the last listed sprint.
+Proved, for every input on which the command finishes:
+- **Items.** Given the backlog's rows, a milestone's count runs to the last item that names it. No
+  named milestone is left out, they come nearest first, and the last needs the whole backlog.
+- **History.** Each row is one sprint, with that row's date and both of its counts, and the sprints
+  are evenly spaced.
+- **Chances.** Each is exactly the share of possible futures that reach the milestone by that
+  sprint, with a sprint's finished and added counts drawn together. More time never lowers a chance,
+  and more work never raises one. Its percentage is rounded down, by less than 0.01.
+- **Dates.** A future sprint ends that many sprint lengths after the last listed one. A date is
+  refused only if the calendar has no such day.
+- **Promises.** The promised sprint is the earliest that reaches the level, and there's none just
+  when no sprint in the horizon does. A higher level never gets an earlier sprint.
+- **Rows.** `forecast` has one row for each milestone and level, whose sprint, date and chance are
+  all the promised sprint's. A row of `chances` has its own sprint's date and chances.
+- **No hindsight.** A past forecast draws on just the sprints that had ended by its day. Its promise
+  is the earliest sprint that reaches the level, dated from that day. Neither the later sprints'
+  counts nor the day that the milestone was reached can change it.
+- **Verdicts.** A promise is kept just when the milestone was reached by its date, and pending just
+  when the milestone is open and the date is after the last listed sprint. That date and verdict are
+  what its cell shows.
+- **Totals.** Each row of past milestones is one forecast, and none is there twice. At each level,
+  each forecast is counted once, under its own verdict, and the level's row shows those counts.
+  *Share kept* is rounded down. There are as many errors to average as forecasts with a known outcome.
 
-Only tested: reading the files, counting a milestone's items, turning sprints into dates, the error
-score, the totals and the printed tables. The tests also compare the chances and the printed
-promises with a slow model that lists every future.
+The compiler also checks that making a report reads no clock, random number or environment variable.
+
+The proofs start at a file's cells, and stop at a table's cells. These are only tested:
+- Splitting a file into rows and cells, and reading a number or a date from a cell.
+- That a valid file is accepted. The claims on the readers cover only the files that they accept.
+- Passing the options, the files' contents and the rows from one step to the next, and putting the
+  levels in order.
+- The *Error* score and its mean, the fractions of `--exact`, and how a level is written.
+- The headings, the other columns of `check`, the tables' layout, the exit codes and `--memory`.
+
+The tests compare all three reports, on generated files, with a slow model that lists every future
+and walks the calendar a day at a time. That the command never crashes isn't proved. Indexes and
+overflow are checked as it runs, and it's tested on damaged files.
 
 ## Size and exit codes
 With 260 sprints of up to 40 items and a backlog of 2,000, a forecast took under 0.1 s, or 2 s with
 a horizon of 260. A few huge counts cost little. But many unrelated huge counts, or a horizon of
 many thousands, can need any amount of time and memory. The command gives up at `--memory`, or at
-the limit that the process was given if that's lower. Nothing limits the time.
+the limit that the process was given if that's lower, and its message then follows a trace of where
+it stopped. Nothing limits the time.
 
 | Exit code | Meaning |
 |-|-|

@@ -102,7 +102,8 @@ Proved, for every input on which the command finishes:
   what its cell shows.
 - **Totals.** Each row of past milestones is one forecast, and none is there twice. At each level,
   each forecast is counted once, under its own verdict, and the level's row shows those counts.
-  *Share kept* is rounded down. There are as many errors to average as forecasts with a known outcome.
+  *Share kept* is rounded down. There are as many errors to average as forecasts with a known
+  outcome.
 
 The compiler also checks that making a report reads no clock, random number or environment variable.
 

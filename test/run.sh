@@ -40,7 +40,9 @@ expect_text out 'no promise  84.50%'
 # Many unrelated huge counts lead to more backlog sizes than fit, which is refused.
 awk 'BEGIN {
   print "ended,finished,added"
-  for (n = 1; n <= 30; n++) printf("2026-01-%02d,%d,%d\n", n, n ^ 9 % 2000000011, n ^ 8 % 1999999973)
+  for (n = 1; n <= 30; n++) {
+    printf("2026-01-%02d,%d,%d\n", n, n ^ 9 % 2000000011, n ^ 8 % 1999999973)
+  }
 }' > wild.csv
 expect_exit 2 "$PROGRAM" forecast wild.csv backlog.csv --memory 16
 expect_text err "odds: there isn't enough memory: shorten --horizon, or raise --memory"

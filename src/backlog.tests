@@ -49,3 +49,12 @@ test "matches a backlog that's worked through an item at a time" (first: Label, 
 test "a blank row isn't an item, and an item of several lines is just one" {
   expect milestones("a,\n\n,\n\"b\nc, d\",Pilot\n,\n") == "Pilot=2"
 }
+
+test "a space or a mark that can't be seen doesn't split a milestone" {
+  pasted = each("Staff\u{a0}pilot", "Staff  pilot", "Staff pilot\u{200e}")
+  expect milestones("a,{pasted}\nb,\nc,Staff pilot") == "Staff pilot=3"
+}
+
+test "a cell that looks blank names no milestone" {
+  expect milestones("a,\u{200b}") == "(whole backlog)=1"
+}

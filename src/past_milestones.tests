@@ -38,3 +38,8 @@ test "there has to be something to check" {
   expect problem(",2026-01-09,5,") == "line 2: milestone can't be blank"
   expect problem("A,2026-01-09,0,") == "line 2: with no items left, there was nothing to forecast"
 }
+
+test "a space that can't be told from another doesn't get a forecast counted twice" {
+  expect problem("Staff pilot,2026-01-09,5,\nStaff\u{a0}pilot,2026-01-09,5,")
+    == "line 3: this milestone is already listed as of 2026-01-09"
+}

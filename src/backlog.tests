@@ -1,3 +1,5 @@
+import ./helpers { Spelling, spelled }
+
 fn milestones(rows: Str) -> Text {
   found = parse("item,milestone\n{rows}") catch e { return e.message }
   found.map(milestone => "{milestone.name}={milestone.items_left}").join(" ")
@@ -19,7 +21,7 @@ test "an empty backlog or a blank item is refused" {
   expect milestones("a,\n,Pilot") == "line 3: item can't be blank"
 }
 
-// Two of the milestones have more than one spelling.
+// Labels that have the same number are one milestone.
 table Label  | cell: Str     | milestone: Int {
   blank      | ""            | 0
   spaces     | "  "          | 0
@@ -28,18 +30,23 @@ table Label  | cell: Str     | milestone: Int {
   cafe       | "Caf\u{e9}"   | 2
   split_cafe | "cafe\u{301}" | 2
   plain_cafe | "Cafe"        | 3
+  two_words  | "R1 1"        | 4
+  one_word   | "R11"         | 5
 }
 
-test "matches a backlog that's worked through an item at a time" (first: Label, rest: List<Label>) {
+test "matches a backlog that's worked through an item at a time" (
+  first: (Label, Spelling),
+  rest: List<(Label, Spelling)>,
+) {
   var to_do = [first] + rest, done = 0, expected = List<Text>()
-  rows = to_do.map(label => "a,{label.cell}\n").join("")
+  rows = to_do.map(((label, spelling)) => "a,{spelled(label.cell, spelling)}\n").join("")
   while not to_do.is_empty() {
-    label = to_do.remove(0)
+    (label, spelling) = to_do.remove(0)
     done += 1
     if label.milestone == 0 {
       if to_do.is_empty() { expected.push("(whole backlog)={done}") }
-    } else if to_do.all(later => later.milestone != label.milestone) {
-      expected.push("{label.cell}={done}")
+    } else if to_do.all(later => later.0.milestone != label.milestone) {
+      expected.push("{spelled(label.cell, spelling)}={done}")
     }
   }
 

@@ -38,3 +38,31 @@ pub fn count_by_listing(past: [Sprint], left: Int, ahead: Int) -> Int {
 
   favorable
 }
+
+// What a typed or pasted name may have between its words.
+pub table Gap | text: Str {
+  space       | " "
+  two_spaces  | "  "
+  no_break    | "\u{a0}"
+  narrow      | "\u{202f}"
+  tab         | "\t"
+}
+
+// Characters that come along with pasted text, and can't be seen.
+pub table Hidden | text: Str {
+  nothing        | ""
+  zero_width     | "\u{200b}"
+  direction      | "\u{200e}"
+  embedding      | "\u{202a}"
+  soft_hyphen    | "\u{ad}"
+  byte_order     | "\u{feff}"
+}
+
+// A way to write a name that a reader would take for the plain one.
+pub data Spelling { gap: Gap, hidden: Hidden, position: u8 }
+
+pub fn spelled(name: Str, spelling: Spelling) -> Text {
+  var letters = name.replace(" ", spelling.gap.text).char_list().map(letter => "{letter}")
+  letters.insert(Int(spelling.position) % (letters.size + 1), spelling.hidden.text)
+  letters.join("")
+}

@@ -1,4 +1,4 @@
-import ./helpers { day }
+import ./helpers { Spelling, day, spelled }
 
 fn read_rows(rows: Str) -> List<PastMilestone> {
   sprints = history.parse("ended,finished,added\n2026-01-09,3,1\n2026-01-23,4,4\n", none)
@@ -42,4 +42,10 @@ test "there has to be something to check" {
 test "a space that can't be told from another doesn't get a forecast counted twice" {
   expect problem("Staff pilot,2026-01-09,5,\nStaff\u{a0}pilot,2026-01-09,5,")
     == "line 3: this milestone is already listed as of 2026-01-09"
+}
+
+test "a forecast is listed only once, however it's spelled" (one: Spelling, other: Spelling) {
+  expect problem(
+    "{spelled("Go live", one)},2026-01-09,5,\n{spelled("go live", other)},2026-01-09,5,"
+  ) == "line 3: this milestone is already listed as of 2026-01-09"
 }

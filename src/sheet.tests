@@ -1,3 +1,5 @@
+import ./helpers { Spelling, spelled }
+
 fn read_back(text: Str) -> Text {
   {
     rows(text, ["day", "size"]).map(row => "{row.date("day")}={row.count("size")}").join(" ")
@@ -17,6 +19,11 @@ test "a blank row at the top doesn't hide the separator" {
 
 test "nor does punctuation in the cells" {
   expect read_back("day;size;Smith, J, Ltd, UK\n2026-01-09;8;a, b, c, d\n") == "2026-01-09=8"
+}
+
+test "headings and blank rows are known by how they look" (heading: Spelling, blank: Spelling) {
+  expect read_back("day,{spelled("Size", heading)}\n{spelled(" ", blank)},\n2026-01-09,8\n")
+    == "2026-01-09=8"
 }
 
 test "each column has to be there once" {

@@ -40,8 +40,10 @@
   it reaches it. Levels are shown lowest first, and once each.
 - A `no promise` row of a forecast shows the chance at the horizon.
 - A chance that's above 0 but below 0.01% is shown as `<0.01%`.
-- Milestone names that differ only in case are one milestone. If the last item names none, the end
-  of the backlog is forecast as `(whole backlog)`. Items may share a name, but it can't be blank.
+- Milestone names that differ only in case, in the spacing between words or by invisible characters
+  are one milestone. A cell that looks blank is blank.
+- If the last item names no milestone, the end of the backlog is forecast as `(whole backlog)`.
+- Items may share a name, but it can't be blank.
 - A past milestone needs at least one item left, and is listed only once for each `as_of`. Its
   `reached` may be any day after `as_of`, up to the last listed sprint's end.
 - *Share kept* leaves out pending promises, and *Mean error* leaves out forecasts that have no known

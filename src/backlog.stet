@@ -1,6 +1,6 @@
 // The items that are still to do, in order, and the milestones that they lead to.
-import unicode { name_key }
 import ./sheet { Invalid }
+import ./spelling { name_key }
 
 pub data Milestone { name: Text, items_left: Size }
 

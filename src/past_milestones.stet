@@ -1,9 +1,9 @@
 // The record of earlier milestones: what was known of each at the time, and what became of it.
 import time { Date }
-import unicode { name_key }
 import ./backlog { Milestone }
 import ./history { History }
 import ./sheet { Invalid, Row }
+import ./spelling { name_key }
 
 // `milestone` is as it stood at the end of the day `as_of`. `reached` is none if it's still open.
 pub data PastMilestone { milestone: Milestone, as_of: Date, reached: Date? }

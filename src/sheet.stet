@@ -3,6 +3,7 @@
 import csv
 import time { Date }
 import unicode
+import ./spelling { looks_blank, name_key }
 
 // What's wrong with an input file, worded for the person who has to mend it.
 pub data Invalid { message: Text }
@@ -13,7 +14,7 @@ pub type Row { line: Int, cells: Map<Text, Text> }
 pub fn rows(text: Str, columns: [Str]) -> List<Row> {
   var reader = csv.reader(text, find_separator(text, columns))
   if not next_row(edit reader) { return [] }
-  headings = reader.row.map(heading => unicode.name_key(heading))
+  headings = reader.row.map(heading => name_key(heading))
   positions = columns.map(column => find_column(headings, column))
 
   var found = List<Row>()
@@ -23,7 +24,11 @@ pub fn rows(text: Str, columns: [Str]) -> List<Row> {
     }
 
     var cells = Map<Text, Text>()
-    for i, column in columns { cells[column] = unicode.trim(reader.row[positions[i]]) }
+    for i, column in columns {
+      cell = reader.row[positions[i]]
+      cells[column] = if looks_blank(cell) { "" } else { unicode.trim(cell) }
+    }
+
     found.push(Row { line: reader.line, cells })
   }
 
@@ -53,7 +58,7 @@ fn find_separator(text: Str, columns: [Str]) -> csv.Separator {
   for separator in separators {
     var reader = csv.reader(text, separator)
     has_headings = next_row(edit reader) catch _ { continue }
-    headings = reader.row.map(heading => unicode.name_key(heading))
+    headings = reader.row.map(heading => name_key(heading))
     if has_headings and columns.all(column => headings.has(column)) { return separator }
   }
 
@@ -63,7 +68,7 @@ fn find_separator(text: Str, columns: [Str]) -> csv.Separator {
 // Skips rows with nothing in them, which a spreadsheet saves as ",,".
 fn next_row(edit reader: csv.Reader) -> Bool {
   while (reader.next() catch e { fail invalid_line(e.line, "{e.kind.message()}") }) {
-    if not reader.row.all(cell => cell.is_blank()) { return true }
+    if not reader.row.all(cell => looks_blank(cell)) { return true }
   }
 
   false

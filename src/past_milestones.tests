@@ -1,12 +1,15 @@
 import ./helpers { Spelling, day, spelled }
 
-fn read_rows(rows: Str) -> List<PastMilestone> {
-  sprints = history.parse("ended,finished,added\n2026-01-09,3,1\n2026-01-23,4,4\n", none)
+const later_sprints = "2026-02-06,3,1\n2026-02-20,3,1\n"
+
+fn read_rows(rows: Str, more_sprints: Str = "") -> List<PastMilestone> {
+  sprints =
+    history.parse("ended,finished,added\n2026-01-09,3,1\n2026-01-23,4,4\n{more_sprints}", none)
   parse("milestone,as_of,items_left,reached\n{rows}", sprints)
 }
 
-fn problem(rows: Str) -> Text {
-  _ = read_rows(rows) catch e { return e.message }
+fn problem(rows: Str, more_sprints: Str = "") -> Text {
+  _ = read_rows(rows, more_sprints) catch e { return e.message }
   "accepted"
 }
 
@@ -48,4 +51,10 @@ test "a forecast is listed only once, however it's spelled" (one: Spelling, othe
   expect problem(
     "{spelled("Go live", one)},2026-01-09,5,\n{spelled("go live", other)},2026-01-09,5,"
   ) == "line 3: this milestone is already listed as of 2026-01-09"
+}
+
+test "a milestone that one row says was reached can't still be open in another" {
+  expect problem("A,2026-01-09,2,2026-01-23\nB,2026-01-09,2,") == "accepted"
+  expect problem("A,2026-01-09,2,\nA,2026-01-23,2,2026-02-06", later_sprints)
+    == "line 3: reached disagrees with this milestone's row as of 2026-01-09"
 }

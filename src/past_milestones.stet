@@ -25,6 +25,13 @@ fn from_rows(rows: [Row], history: History) -> List<PastMilestone> {
     }
   }
 
+  // No forecast is scored as still waiting on a day when its milestone was reached.
+  claim if succeeds {
+    every one in result {
+      every other in result { not overlooks(one, other) }
+    }
+  }
+
   var found = List<PastMilestone>(), seen = Set<(Text, Date)>()
   for at, row in rows {
     invariant found.size == at and every i in 0..at {
@@ -52,9 +59,18 @@ spec fn is_same_forecast(a: PastMilestone, b: PastMilestone) -> Bool {
   a.as_of == b.as_of and name_key(a.milestone.name) == name_key(b.milestone.name)
 }
 
+// True if `waiting` stays open through the day on which `done` says that its milestone was reached.
+spec fn overlooks(waiting: PastMilestone, done: PastMilestone) -> Bool {
+  name_key(waiting.milestone.name) == name_key(done.milestone.name)
+    and done.reached is some(day)
+    and waiting.as_of < day
+    and not (waiting.reached is some(own_day) and own_day <= day)
+}
+
 fn parse_row(row: Row, history: History) -> PastMilestone {
   claim if succeeds {
-    result.as_of == row.date("as_of")
+    result.milestone.name == row.cell("milestone")
+      and result.as_of == row.date("as_of")
       and result.milestone.items_left == row.count("items_left")
       and if row.cell("reached").is_empty() {
         result.reached is none

@@ -46,7 +46,9 @@
 - Items may share a name, but it can't be blank.
 - A past milestone needs at least one item left, and is listed only once for each `as_of`. Its
   `reached` may be any day after `as_of`, up to the last listed sprint's end.
-- *Share kept* leaves out pending promises, and *Mean error* leaves out forecasts that have no known
+- A milestone's rows have to agree on `reached`, or the file is refused. Its name may be used again
+  for a new milestone, from the day that it was reached.
+ out pending promises, and *Mean error* leaves out forecasts that have no known
   outcome yet.
 - Cells may be separated by commas, semicolons, tabs or bars. Headings may be in any case or order,
   blank rows are skipped, and a file with no rows is refused.

@@ -7,6 +7,7 @@ import ./spelling { name_key }
 
 // `milestone` is as it stood at the end of the day `as_of`. `reached` is none if it's still open.
 pub data PastMilestone { milestone: Milestone, as_of: Date, reached: Date? }
+  where if reached is some(day) { as_of < day }
 
 pub fn parse(text: Str, history: History) -> List<PastMilestone> {
   from_rows(sheet.rows(text, ["milestone", "as_of", "items_left", "reached"]), history)
@@ -28,23 +29,32 @@ fn from_rows(rows: [Row], history: History) -> List<PastMilestone> {
   // No forecast is scored as still waiting on a day when its milestone was reached.
   claim if succeeds {
     every one in result {
-      every other in result { not overlooks(one, other) }
+      every other in result {
+        name_key(one.milestone.name) != name_key(other.milestone.name) or not overlooks(one, other)
+      }
     }
   }
 
-  var found = List<PastMilestone>(), seen = Set<(Text, Date)>()
+  var found = List<PastMilestone>(), by_name = Map<Text, List<PastMilestone>>()
   for at, row in rows {
     invariant found.size == at and every i in 0..at {
       parse_row(rows[i], history) returns past and found[i] == past
     }
 
-    invariant every earlier in found { seen.has((name_key(earlier.milestone.name), earlier.as_of)) }
-
-    past = parse_row(row, history)
-    if not seen.add((name_key(past.milestone.name), past.as_of)) {
-      fail row.invalid("this milestone is already listed as of {past.as_of}")
+    invariant every earlier in found {
+      by_name.get(name_key(earlier.milestone.name)) is some(listed) and listed.has(earlier)
     }
 
+    invariant every one in found {
+      every other in found {
+        name_key(one.milestone.name) != name_key(other.milestone.name) or not overlooks(one, other)
+      }
+    }
+
+    past = parse_row(row, history)
+    edit namesakes = by_name.get_or_insert(name_key(past.milestone.name), [])
+    refuse_clash(row, past, namesakes)
+    namesakes.push(past)
     found.push(past)
   }
 
@@ -55,14 +65,40 @@ fn from_rows(rows: [Row], history: History) -> List<PastMilestone> {
   found
 }
 
+fn refuse_clash(row: Row, past: PastMilestone, namesakes: [PastMilestone]) {
+  claim if succeeds {
+    every earlier in namesakes {
+      earlier.as_of != past.as_of and not overlooks(earlier, past) and not overlooks(past, earlier)
+    }
+  }
+
+  for earlier in namesakes {
+    if earlier.as_of == past.as_of {
+      fail row.invalid("this milestone is already listed as of {past.as_of}")
+    }
+
+    if are_open_together(earlier, past) and earlier.reached != past.reached {
+      fail row.invalid("reached disagrees with this milestone's row as of {earlier.as_of}")
+    }
+  }
+}
+
+// Once a milestone is reached, its name is free for another, as with a monthly "Release".
+fn are_open_together(a: PastMilestone, b: PastMilestone) -> Bool {
+  not a.is_reached_by(b.as_of) and not b.is_reached_by(a.as_of)
+}
+
+fn PastMilestone.is_reached_by(self, day: Date) -> Bool {
+  @reached is some(reached) and reached <= day
+}
+
 spec fn is_same_forecast(a: PastMilestone, b: PastMilestone) -> Bool {
   a.as_of == b.as_of and name_key(a.milestone.name) == name_key(b.milestone.name)
 }
 
-// True if `waiting` stays open through the day on which `done` says that its milestone was reached.
+// True if `waiting` stays open through the day on which `done` was reached.
 spec fn overlooks(waiting: PastMilestone, done: PastMilestone) -> Bool {
-  name_key(waiting.milestone.name) == name_key(done.milestone.name)
-    and done.reached is some(day)
+  done.reached is some(day)
     and waiting.as_of < day
     and not (waiting.reached is some(own_day) and own_day <= day)
 }

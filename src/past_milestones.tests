@@ -58,3 +58,17 @@ test "a milestone that one row says was reached can't still be open in another" 
   expect problem("A,2026-01-09,2,\nA,2026-01-23,2,2026-02-06", later_sprints)
     == "line 3: reached disagrees with this milestone's row as of 2026-01-09"
 }
+
+test "a milestone's rows agree on when it was reached, and then its name is free" {
+  (other, is_accepted) = each(
+    ("A,2026-01-23,2,2026-02-06", true),
+    ("A,2026-01-23,2,2026-02-05", false),
+    ("a,2026-01-23,2,2026-02-07", false),
+    ("A,2026-01-23,2,", false),
+    ("A,2026-02-06,2,2026-02-20", true),
+    ("A,2026-02-06,2,", true),
+  )
+  first = "A,2026-01-09,2,2026-02-06"
+  answer = problem(each("{first}\n{other}", "{other}\n{first}"), later_sprints)
+  expect answer.starts_with(if is_accepted { "accepted" } else { "line 3: reached disagrees" })
+}

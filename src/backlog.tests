@@ -65,3 +65,7 @@ test "a space or a mark that can't be seen doesn't split a milestone" {
 test "a cell that looks blank names no milestone" {
   expect milestones("a,\u{200b}") == "(whole backlog)=1"
 }
+
+test "the headings of a second export aren't an item" {
+  expect milestones("a,Pilot\nitem,milestone\nb,Launch") == "line 3: the headings are repeated here"
+}

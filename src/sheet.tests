@@ -100,3 +100,17 @@ test "whatever a spreadsheet writes is read back" (
   expect rows(text, ["item", "note"]).map(row => "{row.cell("item")}={row.cell("note")}")
     == filled.map(entry => "{entry.item.text}={entry.note.text}")
 }
+
+test "a second export's headings never pass for a row" (
+  first: Layout,
+  other: Layout,
+  spelling: Spelling,
+  entry: Entry,
+) {
+  second = Layout { ..other, mark: first.mark }
+  start = written(first, :no_row, "Item", "NOTE", first.other_heading.text)
+    + written(first, entry.blank_above, entry.item.text, entry.note.text, entry.other.text)
+  headings = written(second, :no_row, spelled("item", spelling), "Note", second.other_heading.text)
+  expect ("{rows(start + headings, ["item", "note"]).size} rows" catch e { e.message })
+    == "line {start.count("\n") + 1}: the headings are repeated here"
+}

@@ -51,4 +51,5 @@
  out pending promises, and *Mean error* leaves out forecasts that have no known
   outcome yet.
 - Cells may be separated by commas, semicolons, tabs or bars. Headings may be in any case or order,
-  blank rows are skipped, and a file with no rows is refused.
+  blank rows are skipped, and a file with no rows is refused. So is one that repeats its headings, as
+  two joined exports do, since they may overlap.

@@ -23,6 +23,10 @@ pub fn rows(text: Str, columns: [Str]) -> List<Row> {
       fail invalid_line(reader.line, "expected {headings.size} cells, but found {reader.row.size}")
     }
 
+    if repeats_headings(reader.row, headings, columns, positions) {
+      fail invalid_line(reader.line, "the headings are repeated here")
+    }
+
     var cells = Map<Text, Text>()
     for i, column in columns {
       cell = reader.row[positions[i]]
@@ -58,11 +62,22 @@ fn find_separator(text: Str, columns: [Str]) -> csv.Separator {
   for separator in separators {
     var reader = csv.reader(text, separator)
     has_headings = next_row(edit reader) catch _ { continue }
-    headings = reader.row.map(heading => name_key(heading))
-    if has_headings and columns.all(column => headings.has(column)) { return separator }
+    if has_headings and names_all(reader.row, columns) { return separator }
   }
 
   csv.guess_separator(text)
+}
+
+fn names_all(cells: [Text], columns: [Str]) -> Bool {
+  keys = cells.map(cell => name_key(cell))
+  columns.all(column => keys.has(column))
+}
+
+// True of the row where two exports were joined, even if their columns are in another order. The
+// ignored columns alone can't make it so, since they may well say "Item" and "Milestone".
+fn repeats_headings(cells: [Text], headings: [Text], columns: [Str], positions: [Int]) -> Bool {
+  positions.any(at => not looks_blank(cells[at]) and headings.has(name_key(cells[at])))
+    and names_all(cells, columns)
 }
 
 // Skips rows with nothing in them, which a spreadsheet saves as ",,".

@@ -114,3 +114,8 @@ test "a second export's headings never pass for a row" (
   expect ("{rows(start + headings, ["item", "note"]).size} rows" catch e { e.message })
     == "line {start.count("\n") + 1}: the headings are repeated here"
 }
+
+test "a row that only resembles the headings is read" {
+  row = each("Item,,,,", "Type,Note,,,", "a,,Item,Note,")
+  expect rows("item,note,type,parent,\n{row}", ["item", "note"]).size == 1
+}

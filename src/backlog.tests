@@ -69,3 +69,7 @@ test "a cell that looks blank names no milestone" {
 test "the headings of a second export aren't an item" {
   expect milestones("a,Pilot\nitem,milestone\nb,Launch") == "line 3: the headings are repeated here"
 }
+
+test "an item that names the whole backlog doesn't end it early" {
+  expect milestones("a,(whole backlog)\nb,") == "(whole backlog)=2"
+}

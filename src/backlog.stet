@@ -40,6 +40,11 @@ fn milestones_in(names: [Text]) -> List<Milestone> {
     every j in 0..i { result[j].items_left < result[i].items_left }
   }
 
+  // No name gets two dates.
+  claim every i in 0..result.size {
+    every j in 0..i { name_key(result[j].name) != name_key(result[i].name) }
+  }
+
   claim result.size > 0 and result[result.size - 1].items_left == names.size
 
   last_named = last_items(names)

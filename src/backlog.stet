@@ -1,5 +1,5 @@
 // The items that are still to do, in order, and the milestones that they lead to.
-import ./sheet { Invalid }
+import ./sheet { Invalid, Row }
 import ./spelling { name_key }
 
 pub data Milestone { name: Text, items_left: Size }
@@ -9,8 +9,7 @@ const whole_backlog = "(whole backlog)"
 pub fn parse(text: Str) -> List<Milestone> {
   // Every row counts as one item, in the file's order.
   claim if succeeds {
-    sheet.rows(text, ["item", "milestone"]) returns rows
-      and result == milestones_in(rows.map(row => row.cell("milestone")))
+    sheet.rows(text, ["item", "milestone"]) returns rows and result == milestones_in(names_in(rows))
   }
 
   rows = sheet.rows(text, ["item", "milestone"])
@@ -19,14 +18,28 @@ pub fn parse(text: Str) -> List<Milestone> {
     if row.cell("item").is_empty() { fail row.invalid("item can't be blank") }
   }
 
-  milestones_in(rows.map(row => row.cell("milestone")))
+  milestones_in(names_in(rows))
+}
+
+// The milestone that each item names. The end of the backlog is one even if its cell is blank.
+fn names_in(rows: [Row]) -> List<Text> {
+  require rows.size > 0
+  claim result.size == rows.size
+  claim every i, row in rows {
+    cell = row.cell("milestone")
+    result[i] == if i == rows.size - 1 and cell.is_empty() { whole_backlog } else { cell }
+  }
+
+  var names = rows.map(row => row.cell("milestone"))
+  edit last = names[names.size - 1]
+  if last.is_empty() { last = whole_backlog }
+  names
 }
 
 // Takes the milestone that each item names, which may be blank, and returns the milestones, nearest
 // first. Work is done in order, so a milestone needs every item down to the last one that names it.
-// The end of the backlog is a milestone even if it isn't named.
 fn milestones_in(names: [Text]) -> List<Milestone> {
-  require names.size > 0
+  require names.size > 0, not names[names.size - 1].is_empty()
   claim every milestone in result { is_counted_right(milestone, names) }
 
   // No milestone is left out, or looks done while one of its items is still to do.
@@ -51,9 +64,7 @@ fn milestones_in(names: [Text]) -> List<Milestone> {
   var milestones = List<Milestone>()
   for at, name in names {
     invariant every milestone in milestones {
-      milestone.items_left <= at
-        and is_counted_right(milestone, names)
-        and not names[milestone.items_left - 1].is_empty()
+      milestone.items_left <= at and is_counted_right(milestone, names)
     }
 
     invariant every i in 0..at {
@@ -63,10 +74,6 @@ fn milestones_in(names: [Text]) -> List<Milestone> {
     if not name.is_empty() and last_named.get(name_key(name)) == at {
       milestones.push(Milestone { name, items_left: at + 1 })
     }
-  }
-
-  if names[names.size - 1].is_empty() {
-    milestones.push(Milestone { name: whole_backlog, items_left: names.size })
   }
 
   milestones
@@ -90,16 +97,10 @@ fn last_items(names: [Text]) -> Map<Text, Int> {
   last_named
 }
 
-// True if the count ends at the last item that names the milestone, or at the backlog's unnamed
-// end.
+// True if the count ends at the last item that names the milestone.
 spec fn is_counted_right(milestone: Milestone, names: [Text]) -> Bool {
   count = milestone.items_left
-  if not (1 <= count <= names.size) { return false }
-  if names[count - 1].is_empty() {
-    return count == names.size and milestone.name == whole_backlog
-  }
-
-  names[count - 1] == milestone.name and is_last_named(names, count - 1)
+  is_last_named(names, count - 1) and names[count - 1] == milestone.name
 }
 
 // True if this item names a milestone that no later item does.

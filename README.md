@@ -9,7 +9,8 @@ come off the backlog, and its added items go on **ahead of every open milestone*
 Build it with `stet release -o out/odds`.
 
 ## The files
-They're CSV, with dates such as 2026-07-31. Other columns are ignored. examples/ has one of each.
+They're CSV in UTF-8, with dates such as 2026-07-31. Other columns are ignored. examples/ has one of
+each.
 
 | File | Columns | One row for each |
 |-|-|-|
@@ -18,6 +19,7 @@ They're CSV, with dates such as 2026-07-31. Other columns are ignored. examples/
 | Past | `milestone,as_of,items_left,reached` | forecast to check: a sprint's last day, how many items the milestone needed **as counted then**, and the day it was reached |
 
 List the past milestones that are still open too, with `reached` blank, or the score will flatter.
+When one is reached, fill in that day on all of its rows.
 
 ## Dates to promise
     $ out/odds forecast examples/sprints.csv examples/backlog.csv
@@ -79,10 +81,15 @@ method suits the team, then over many milestones about 85% or more of the 85% pr
 happened, added up over the horizon's sprints whose outcome is known. 0 is perfect, and a forecast
 that was certain but two sprints off scores 2. An open milestone's error can still grow.
 
+**Both scores flatter recent forecasts.** A promise that isn't yet due can count as kept but not as
+missed, and an open milestone's error so far goes into the mean. For a fair *Share kept*, leave out
+the forecasts whose promised date is after the last listed sprint.
+
 ## What's proved, and what's tested
 Proved, for every input on which the command finishes:
 - **Items.** Given the backlog's rows, a milestone's count runs to the last item that names it. No
-  named milestone is left out, they come nearest first, and the last needs the whole backlog.
+  named milestone is left out or listed twice, they come nearest first, and the last needs the whole
+  backlog.
 - **History.** Each row is one sprint, with that row's date and both of its counts, and the sprints
   are evenly spaced.
 - **Chances.** Each is exactly the share of possible futures that reach the milestone by that
@@ -96,10 +103,11 @@ Proved, for every input on which the command finishes:
   all the promised sprint's. A row of `chances` has its own sprint's date and chances.
 - **No hindsight.** A past forecast draws on just the sprints that had ended by its day. Its promise
   is the earliest sprint that reaches the level, dated from that day. Neither the later sprints'
-  counts nor the day that the milestone was reached can change it.
+  counts nor the day that the milestone was reached can change it. A sprint's length is taken as
+  known, though for a forecast from the first sprint it may come from the second one's date.
 - **Verdicts.** A promise is kept just when the milestone was reached by its date, and pending just
   when the milestone is open and the date is after the last listed sprint. That date and verdict are
-  what its cell shows.
+  what its cell shows. No row has a milestone open on the day that another says it was reached.
 - **Totals.** Each row of past milestones is one forecast, and none is there twice. At each level,
   each forecast is counted once, under its own verdict, and the level's row shows those counts.
   *Share kept* is rounded down. There are as many errors to average as forecasts with a known
@@ -109,6 +117,7 @@ The compiler also checks that making a report reads no clock, random number or e
 
 The proofs start at a file's cells, and stop at a table's cells. These are only tested:
 - Splitting a file into rows and cells, and reading a number or a date from a cell.
+- Which spellings count as one name, which cells count as blank, and noticing repeated headings.
 - That a valid file is accepted. The claims on the readers cover only the files that they accept.
 - Passing the options, the files' contents and the rows from one step to the next, and putting the
   levels in order.
@@ -121,14 +130,17 @@ overflow are checked as it runs, and it's tested on damaged files.
 
 ## Size and exit codes
 With 260 sprints of up to 40 items and a backlog of 2,000, a forecast took under 0.1 s, or 2 s with
-a horizon of 260. A few huge counts cost little. But many unrelated huge counts, or a horizon of
-many thousands, can need any amount of time and memory. The command gives up at `--memory`, or at
-the limit that the process was given if that's lower, and its message then follows a trace of where
-it stopped. Nothing limits the time.
+a horizon of 260. `check` makes a forecast for each row, and 1,000 rows took 10 s, or 33 s with a
+horizon of 52.
+
+A few huge counts cost little. But many unrelated huge counts, or a horizon of many thousands, can
+need any amount of time and memory. The command gives up at `--memory`, or at the limit that the
+process was given if that's lower, and its message then follows a trace of where it stopped. Nothing
+limits the time.
 
 | Exit code | Meaning |
 |-|-|
 | 0 | A report was printed, even if it has no promise |
 | 2 | An option or a file is bad, or there isn't enough memory. Nothing goes to standard output |
-| 3 | The output couldn't be written |
+| 3 | The report couldn't be written |
 | 141 | The program that was reading the output went away, as `head` does |

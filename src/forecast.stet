@@ -63,7 +63,7 @@ pub fn Forecast.promise(self, level: Confidence) -> FutureSprint? {
     is_earliest(self, promised.ahead, level) and is_true_of(promised, self)
   }
 
-  // A coach never quotes a day that's already past, or one whose chance is below the level.
+  // A promised day is after every listed sprint, and its chance is never below the level.
   claim if succeeds and result is some(promised) {
     chance.is_at_least(promised.chance, level)
       and every sprint in @history.sprints { sprint.ended < promised.date }

@@ -39,7 +39,7 @@ spec fn ends_as(replay: Replay, level: Confidence, verdict: Verdict) -> Bool {
 pub fn Totals.share_kept(self) -> Percent? {
   claim (result is none) == (@kept + @missed == 0)
 
-  // It's rounded down, so that the method never looks better than it was.
+  // Rounding never makes the method look better.
   claim if result is some(share) {
     share.units * (@kept + @missed) <= 10_000 * @kept < (share.units + 1) * (@kept + @missed)
   }

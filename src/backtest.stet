@@ -103,12 +103,12 @@ pub fn Replay.error(self) -> F64? {
 
   var squares = List<F64>()
   for i, chance in @outlook.chances {
-    gap = match verdict(@outlook.history.future_end(i + 1), @past.reached, @last_recorded) {
-      :kept => 1.0 - chance.to_float()
-      :missed => chance.to_float()
-      :pending => break
-    }
+    // A milestone stays reached, so only an open one has sprints whose outcome isn't known.
+    sprint_end = @outlook.history.future_end(i + 1)
+    if @past.reached is none and @last_recorded < sprint_end { break }
 
+    outcome = if @past.is_reached_by(sprint_end) { 1.0 } else { 0.0 }
+    gap = outcome - chance.to_float()
     squares.push(gap * gap)
   }
 

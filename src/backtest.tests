@@ -58,6 +58,10 @@ test "a certain forecast's error is the number of sprints that it was off by" {
   expect certain(9, reached).error() == F64((reached - 4).abs())
 }
 
+test "a reached milestone's error covers the sprints that haven't ended too" {
+  expect certain(2, reached: 2).error() == 2.0
+}
+
 test "an open milestone's error covers only the sprints that have ended" {
   expect certain(1, reached: none).error() is none
   expect certain(3, reached: none).error() == 0.0

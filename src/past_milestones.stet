@@ -88,7 +88,7 @@ fn are_open_together(a: PastMilestone, b: PastMilestone) -> Bool {
   not a.is_reached_by(b.as_of) and not b.is_reached_by(a.as_of)
 }
 
-fn PastMilestone.is_reached_by(self, day: Date) -> Bool {
+pub fn PastMilestone.is_reached_by(self, day: Date) -> Bool {
   @reached is some(reached) and reached <= day
 }
 

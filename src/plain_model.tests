@@ -134,10 +134,10 @@ fn Team.verdict(self, record: Record, ahead: Int) -> Text {
 fn Team.error(self, record: Record) -> F64? {
   var squares = List<F64>()
   for ahead in 1..=Int(@horizon) {
-    verdict = @verdict(record, ahead)
-    if verdict == "pending" { continue }
+    is_done = record.reached is some(day) and day <= @end_of(record.known + ahead)
+    if not is_done and record.known + ahead > @past.size { continue }
     (favorable, possible) = @odds(record.known, record.items, ahead)
-    outcome = if verdict == "kept" { 1.0 } else { 0.0 }
+    outcome = if is_done { 1.0 } else { 0.0 }
     gap = outcome - F64(favorable) / F64(possible)
     squares.push(gap * gap)
   }

@@ -65,25 +65,28 @@ Percentages are rounded down. `--exact` prints fractions, such as 19/36.
     Milestone    As of       History  Items  Reached     Error  50%                 85%
     Sign-in      2026-08-28        3     12  2026-10-23   0.42  2026-10-09 missed   2026-10-23 kept
     Balances     2026-10-09        6     11  2026-12-04   0.53  2026-11-20 missed   2026-12-18 kept
-    Statements   2026-11-06        8     13  2026-12-18   1.00  2027-01-01 kept     2027-02-26 kept
-    Staff pilot  2026-12-04       10     17  open         0.00  2027-02-12 pending  2027-03-26 pending
+    Statements   2026-11-06        8     13  2026-12-18   1.00  2027-01-01 kept     2027-02-26 not due
+    Staff pilot  2026-12-04       10     17  open         0.00  2027-02-12 not due  2027-03-26 not due
 
-    Confidence  Kept  Missed  Pending  No promise  Share kept
+    Confidence  Kept  Missed  Not due  No promise  Share kept
            50%     1       2        1           0      33.33%
-           85%     3       0        1           0     100.00%
+           85%     2       0        2           0     100.00%
 
     Mean error: 0.49 sprints, over 4 forecasts
 
 Each forecast is made again from the sprints that had ended by then, which *History* counts. If the
 method suits the team, then over many milestones about 85% or more of the 85% promises are kept.
 
+A promise is **due** when its date is on or before the last listed sprint's last day. It's then
+`kept` if the milestone was reached by that date, and otherwise `missed`. Until then it's `not due`,
+even if the milestone has been reached, as with Statements at 85%. *Share kept* is Kept out of Kept
+and Missed together, or `-` if no promise is due.
+
 *Error* is the ranked probability score: the squared gap between each sprint's chance and what
 happened, added up over the horizon's sprints whose outcome is known. 0 is perfect, and a forecast
 that was certain but two sprints off scores 2. An open milestone's error can still grow.
 
-**Both scores flatter recent forecasts.** A promise that isn't yet due can count as kept but not as
-missed, and an open milestone's error so far goes into the mean. For a fair *Share kept*, leave out
-the forecasts whose promised date is after the last listed sprint.
+***Mean error* flatters recent forecasts.** An open milestone's error so far goes into the mean.
 
 ## What's proved, and what's tested
 Proved, for every input on which the command finishes:
@@ -105,9 +108,9 @@ Proved, for every input on which the command finishes:
   is the earliest sprint that reaches the level, dated from that day. Neither the later sprints'
   counts nor the day that the milestone was reached can change it. A sprint's length is taken as
   known, though for a forecast from the first sprint it may come from the second one's date.
-- **Verdicts.** A promise is kept just when the milestone was reached by its date, and pending just
-  when the milestone is open and the date is after the last listed sprint. That date and verdict are
-  what its cell shows. No row has a milestone open on the day that another says it was reached.
+- **Verdicts.** A promise is not due just when its date is after the last listed sprint, and kept
+  just when it's due and the milestone was reached by its date. That date and verdict are what its
+  cell shows. No row has a milestone open on the day that another says it was reached.
 - **Totals.** Each row of past milestones is one forecast, and none is there twice. At each level,
   each forecast is counted once, under its own verdict, and the level's row shows those counts.
   *Share kept* is rounded down. There are as many errors to average as forecasts with a known

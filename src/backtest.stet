@@ -15,7 +15,12 @@ pub type Replay {
   claim @outlook.milestone == @past.milestone
   claim @outlook.history.sprints[@outlook.history.sprints.size - 1].ended == @past.as_of
 
-pub type Verdict = kept | missed | pending
+pub table Verdict | label: Str {
+  kept            | "kept"
+  missed          | "missed"
+  not_due         | "not due"
+}
+
 pub data JudgedPromise { ahead: Int, date: Date, verdict: Verdict }
 
 pub fn replay(history: History, past: PastMilestone, horizon: Horizon) -> Replay {
@@ -58,17 +63,15 @@ pub proof fn promise_has_no_hindsight(
   }
 }
 
-// Judges a promise to be done by the end of the day `due`. Nothing is known after `last_recorded`.
-fn verdict(due: Date, reached: Date?, last_recorded: Date) -> Verdict {
-  // Late or unfinished work never counts as a success, and overdue work can't hide as pending.
-  claim (result is :kept) == (reached is some(day) and day <= due)
-  claim (result is :pending) == (reached is none and last_recorded < due)
+// Judges a promise to be done by the end of `date`. It's due once the record reaches that day.
+fn verdict(date: Date, reached: Date?, last_recorded: Date) -> Verdict {
+  // Late or unfinished work never counts as a success, and overdue work can't hide as not due.
+  claim (result is :kept) == (reached is some(day) and day <= date <= last_recorded)
+  claim (result is :not_due) == (last_recorded < date)
 
-  if reached is some(day) {
-    return if day <= due { :kept } else { :missed }
-  }
-
-  if due <= last_recorded { :missed } else { :pending }
+  // An early success has to wait too, or it would count before a failure could.
+  if last_recorded < date { return :not_due }
+  if reached is some(day) and day <= date { :kept } else { :missed }
 }
 
 // Returns none if nothing would have been promised.
@@ -85,8 +88,8 @@ pub fn Replay.judge(self, level: Confidence) -> JudgedPromise? {
   }
 
   claim if succeeds and result is some(made) {
-    (made.verdict is :kept) == (@past.reached is some(day) and day <= made.date)
-      and (made.verdict is :pending) == (@past.reached is none and @last_recorded < made.date)
+    (made.verdict is :kept) == (@past.reached is some(day) and day <= made.date <= @last_recorded)
+      and (made.verdict is :not_due) == (@last_recorded < made.date)
   }
 
   claim if @outlook.history.future_end(@outlook.chances.size) succeeds { succeeds }

@@ -45,8 +45,13 @@ test "a promise is kept up to its last day" {
 }
 
 test "an open milestone has missed its promise once that sprint has ended" {
-  expect verdict_on(3, reached: none) == :pending
+  expect verdict_on(3, reached: none) == :not_due
   expect verdict_on(4, reached: none) == :missed
+}
+
+test "a milestone that was reached early keeps its promise only once that's due" {
+  expect verdict_on(3, reached: each(2, 3)) == :not_due
+  expect verdict_on(4, reached: each(2, 3, 4)) == :kept
 }
 
 test "a replay promises nothing if its horizon is too short" {

@@ -148,13 +148,13 @@ test "check judges each promise by the history of its day" with scenarios {
 
       Milestone  As of       History  Items  Reached     Error  50%                75%
       A          2026-01-09        1      2  2026-01-24   1.00  2026-01-23 missed  2026-01-23 missed
-      B          2026-01-23        2      2  2026-02-06   0.33  2026-02-06 kept    2026-02-20 kept
-      C          2026-01-23        2      2  open         0.25  2026-02-06 missed  2026-02-20 pending
+      B          2026-01-23        2      2  2026-02-06   0.33  2026-02-06 kept    2026-02-20 not due
+      C          2026-01-23        2      2  open         0.25  2026-02-06 missed  2026-02-20 not due
       D          2026-01-23        2      9  open         0.00  no promise         no promise
 
-      Confidence  Kept  Missed  Pending  No promise  Share kept
+      Confidence  Kept  Missed  Not due  No promise  Share kept
              50%     1       2        0           1      33.33%
-             75%     1       1        1           1      50.00%
+             75%     0       1        2           1       0.00%
 
       Mean error: 0.39 sprints, over 4 forecasts
       """)
@@ -169,9 +169,9 @@ test "check gives no score before any outcome is known" with scenarios {
       Horizon: 26 sprints from each forecast
 
       Milestone  As of       History  Items  Reached  Error  50%
-      A          2026-01-23        2      2  open         -  2026-02-06 pending
+      A          2026-01-23        2      2  open         -  2026-02-06 not due
 
-      Confidence  Kept  Missed  Pending  No promise  Share kept
+      Confidence  Kept  Missed  Not due  No promise  Share kept
              50%     0       0        1           0           -
 
       Mean error: no outcome is known yet

@@ -126,9 +126,9 @@ pub fn Team.chances(self, milestones: [(Text, Int)], is_exact: Bool) -> List<Tex
 pub data Record { name: Text, known: Int, items: Int, reached: Int? }
 
 fn Team.verdict(self, record: Record, ahead: Int) -> Text {
-  due = @end_of(record.known + ahead)
-  if record.reached is some(day) and day <= due { return "kept" }
-  if record.known + ahead <= @past.size { "missed" } else { "pending" }
+  if record.known + ahead > @past.size { return "not due" }
+  promised = @end_of(record.known + ahead)
+  if record.reached is some(day) and day <= promised { "kept" } else { "missed" }
 }
 
 fn Team.error(self, record: Record) -> F64? {
@@ -162,9 +162,9 @@ fn Team.totals_line(self, records: [Record], level: Hundredths) -> Text {
     @promise(record.known, record.items, level).map(ahead => @verdict(record, ahead)) else "none"
   })
 
-  totals = ["kept", "missed", "pending", "none"].map(kind => verdicts.count(each => each == kind))
-  settled = totals[0] + totals[1]
-  share = if settled == 0 { "-" } else { percent((totals[0], settled)) }
+  totals = ["kept", "missed", "not due", "none"].map(kind => verdicts.count(each => each == kind))
+  due = totals[0] + totals[1]
+  share = if due == 0 { "-" } else { percent((totals[0], due)) }
   "{level_name(level)} {totals.map(total => "{total}").join(" ")} {share}"
 }
 
@@ -177,7 +177,7 @@ pub fn Team.check(self, records: [Record], levels: [Hundredths]) -> List<Text> {
   ]
   for record in records { lines.push(@replay_line(record, levels)) }
   lines.push("")
-  lines.push("Confidence Kept Missed Pending No promise Share kept")
+  lines.push("Confidence Kept Missed Not due No promise Share kept")
   for level in levels { lines.push(@totals_line(records, level)) }
   lines.push("")
 

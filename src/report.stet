@@ -148,7 +148,7 @@ fn replay_row(replay: Replay, levels: [Confidence]) -> List<Text> {
     result.size == 6 + levels.size and every i, level in levels {
       replay.judge(level) returns judged
         and result[6 + i] == match judged {
-          some(made) => "{made.date} {made.verdict.name}"
+          some(made) => "{made.date} {made.verdict.label}"
           none => "no promise"
         }
     }
@@ -168,11 +168,11 @@ fn replay_row(replay: Replay, levels: [Confidence]) -> List<Text> {
 }
 
 fn promise_text(judged: JudgedPromise?) -> Text {
-  if judged is some(made) { "{made.date} {made.verdict.name}" } else { "no promise" }
+  if judged is some(made) { "{made.date} {made.verdict.label}" } else { "no promise" }
 }
 
 fn level_table(replays: [Replay], levels: [Confidence]) -> Text {
-  titles: List<Text> = ["Confidence", "Kept", "Missed", "Pending", "No promise", "Share kept"]
+  titles: List<Text> = ["Confidence", "Kept", "Missed", "Not due", "No promise", "Share kept"]
   format_table([titles] + levels.map(level => level_row(replays, level)), [Align.right; 6])
 }
 
@@ -181,7 +181,7 @@ fn level_row(replays: [Replay], level: Confidence) -> List<Text> {
     succeeds
       and result[1] == "{totals.kept}"
       and result[2] == "{totals.missed}"
-      and result[3] == "{totals.pending}"
+      and result[3] == "{totals.not_due}"
       and result[4] == "{totals.unpromised}"
       and result[5] == if totals.share_kept() is some(share) { "{share}%" } else { "-" }
   }
@@ -191,7 +191,7 @@ fn level_row(replays: [Replay], level: Confidence) -> List<Text> {
     level_text(level),
     "{totals.kept}",
     "{totals.missed}",
-    "{totals.pending}",
+    "{totals.not_due}",
     "{totals.unpromised}",
     totals.share_kept().map(share => "{share}%") else "-",
   ]

@@ -3,27 +3,27 @@ import ./backtest { Replay, Verdict }
 import ./chance { Confidence, Percent }
 
 // How many of the forecasts ended each way, at one confidence level.
-pub data Totals { kept: Size, missed: Size, pending: Size, unpromised: Size }
+pub data Totals { kept: Size, missed: Size, not_due: Size, unpromised: Size }
 
 pub fn totals(replays: [Replay], level: Confidence) -> Totals {
   // Each forecast is counted once, under its own verdict.
   claim if succeeds {
-    result.kept + result.missed + result.pending + result.unpromised == replays.size
+    result.kept + result.missed + result.not_due + result.unpromised == replays.size
   }
 
   claim if succeeds {
     result.kept == replays.count(replay => ends_as(replay, level, :kept))
       and result.missed == replays.count(replay => ends_as(replay, level, :missed))
-      and result.pending == replays.count(replay => ends_as(replay, level, :pending))
+      and result.not_due == replays.count(replay => ends_as(replay, level, :not_due))
       and result.unpromised == replays.count(replay => replay.judge(level) returns none)
   }
 
-  var found = Totals { kept: 0, missed: 0, pending: 0, unpromised: 0 }
+  var found = Totals { kept: 0, missed: 0, not_due: 0, unpromised: 0 }
   for replay in replays {
     match replay.judge(level)?.verdict {
       some(:kept) => found.kept += 1
       some(:missed) => found.missed += 1
-      some(:pending) => found.pending += 1
+      some(:not_due) => found.not_due += 1
       none => found.unpromised += 1
     }
   }
@@ -35,7 +35,7 @@ spec fn ends_as(replay: Replay, level: Confidence, verdict: Verdict) -> Bool {
   replay.judge(level) returns some(made) and made.verdict == verdict
 }
 
-// The share of the settled promises that were kept, or none if no promise is settled.
+// The share of the due promises that were kept, or none if no promise is due.
 pub fn Totals.share_kept(self) -> Percent? {
   claim (result is none) == (@kept + @missed == 0)
 

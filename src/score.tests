@@ -10,7 +10,8 @@ fn replays_of(rows: Str) -> List<Replay> {
 
 test "each forecast is counted under its own verdict" {
   replays = replays_of("""
-    Early,2026-01-01,3,2026-01-02
+    Early and not due,2026-01-01,3,2026-01-02
+    Early and due,2026-01-01,2,2026-01-02
     On the day,2026-01-01,2,2026-01-03
     Late,2026-01-01,1,2026-01-03
     Due today,2026-01-02,1,
@@ -18,11 +19,11 @@ test "each forecast is counted under its own verdict" {
     Just forecast,2026-01-03,1,
     Too far,2026-01-01,4,2026-01-02
     """)
-  expect totals(replays, 100) == Totals { kept: 2, missed: 2, pending: 2, unpromised: 1 }
-  expect known_errors(replays) == [2.0, 0.0, 1.0, 1.0, 0.0, 3.0]
+  expect totals(replays, 100) == Totals { kept: 2, missed: 2, not_due: 3, unpromised: 1 }
+  expect known_errors(replays) == [2.0, 1.0, 0.0, 1.0, 1.0, 0.0, 3.0]
 }
 
-test "the share kept is rounded down, and leaves out what isn't settled" {
-  expect Totals { kept: 2, missed: 1, pending: 5, unpromised: 7 }.share_kept() == 66.66
-  expect Totals { kept: 0, missed: 0, pending: 5, unpromised: 7 }.share_kept() is none
+test "the share kept is rounded down, and leaves out what isn't due" {
+  expect Totals { kept: 2, missed: 1, not_due: 5, unpromised: 7 }.share_kept() == 66.66
+  expect Totals { kept: 0, missed: 0, not_due: 5, unpromised: 7 }.share_kept() is none
 }

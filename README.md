@@ -113,8 +113,8 @@ Proved, for every input on which the command finishes:
   cell shows. No row has a milestone open on the day that another says it was reached.
 - **Totals.** Each row of past milestones is one forecast, and none is there twice. At each level,
   each forecast is counted once, under its own verdict, and the level's row shows those counts.
-  *Share kept* is rounded down. There are as many errors to average as forecasts with a known
-  outcome.
+  *Share kept* is rounded down, and whether a promise counts in it never depends on whether or when
+  its milestone was reached. There are as many errors to average as forecasts with a known outcome.
 
 The compiler also checks that making a report reads no clock, random number or environment variable.
 

@@ -21,6 +21,11 @@ pub table Verdict | label: Str {
   not_due         | "not due"
 }
 
+// No verdict is shown under another's name.
+claim every shown: Verdict {
+  shown.label == if shown is :not_due { "not due" } else { shown.name }
+}
+
 pub data JudgedPromise { ahead: Int, date: Date, verdict: Verdict }
 
 pub fn replay(history: History, past: PastMilestone, horizon: Horizon) -> Replay {

@@ -1,6 +1,9 @@
 // Adds up what became of the replayed forecasts.
 import ./backtest { Replay, Verdict }
 import ./chance { Confidence, Percent }
+import ./history { History }
+import ./odds { Horizon }
+import ./past_milestones { PastMilestone }
 
 // How many of the forecasts ended each way, at one confidence level.
 pub data Totals { kept: Size, missed: Size, not_due: Size, unpromised: Size }
@@ -33,6 +36,26 @@ pub fn totals(replays: [Replay], level: Confidence) -> Totals {
 
 spec fn ends_as(replay: Replay, level: Confidence, verdict: Verdict) -> Bool {
   replay.judge(level) returns some(made) and made.verdict == verdict
+}
+
+spec fn counts_in_share(replay: Replay, level: Confidence) -> Bool {
+  ends_as(replay, level, :kept) or ends_as(replay, level, :missed)
+}
+
+// What became of a milestone can't get its promise into the share kept, or keep it out.
+pub proof fn counting_ignores_outcome(
+  history: History,
+  past: PastMilestone,
+  other_past: PastMilestone,
+  horizon: Horizon,
+  level: Confidence,
+) {
+  require history.sprints.any(sprint => sprint.ended == past.as_of)
+  require other_past.as_of == past.as_of, other_past.milestone == past.milestone
+  claim if backtest.replay(history, past, horizon) returns one
+      and backtest.replay(history, other_past, horizon) returns other {
+    counts_in_share(one, level) == counts_in_share(other, level)
+  }
 }
 
 // The share of the due promises that were kept, or none if no promise is due.

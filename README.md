@@ -84,9 +84,27 @@ and Missed together, or `-` if no promise is due.
 
 *Error* is the ranked probability score: the squared gap between each sprint's chance and what
 happened, added up over the horizon's sprints whose outcome is known. 0 is perfect, and a forecast
-that was certain but two sprints off scores 2. An open milestone's error can still grow.
+that was certain but two sprints off scores 2. A reached milestone's error covers the whole horizon,
+and an open one's can still grow.
 
-***Mean error* flatters recent forecasts.** An open milestone's error so far goes into the mean.
+## Limits to know about
+- **List the sprints that have ended, up to the latest, and no planned ones.** Today's date plays no
+  part, so neither mistake gets a warning. A stale history can promise a day that has passed, and
+  leaves promises `not due`. Planned sprints are drawn like real ones, even if they're all zeros,
+  and make promises due too soon.
+- **Sprint ends must be evenly spaced,** or the file is refused. For one that moved for a holiday,
+  enter the usual day, in `as_of` too.
+- **Added items go ahead of every open milestone,** and those added in its last sprint hold it up.
+  If your team puts new work at the bottom, its early milestones' dates will be too late. The
+  sample's Staff pilot takes 4 sprints at 85%, and would take 2.
+- **The method is scored by promises kept and by *Error*.** Read both, since a date that's far too
+  late is still kept. *Share kept* waits for promises to come due, so on a short history it rests on
+  few of them, or none.
+- **An open milestone counts in *Mean error* with its error so far,** so that the overdue ones
+  aren't hidden. But a recent one can lower the mean: the sample's is 0.49 with Staff pilot, and
+  0.65 without. A forecast with no known outcome yet is left out.
+- **A run may use about 1 GB** unless `--memory` says otherwise, and nothing limits its time. See
+  "Size and exit codes".
 
 ## What's proved, and what's tested
 Proved, for every input on which the command finishes:

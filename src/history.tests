@@ -29,6 +29,8 @@ test "a sprint that's missing, repeated or out of order is refused" {
   start = "{header}2026-01-09,8,3\n2026-01-23,8,3\n"
   expect problem("{start}2026-02-20,8,3")
     == "line 4: this is a 28-day sprint, but 14-day sprints were expected"
+  expect problem("{start}2026-02-05,8,3")
+    == "line 4: this is a 13-day sprint, but 14-day sprints were expected"
   expect problem(start, 7) == "line 3: this is a 14-day sprint, but 7-day sprints were expected"
   expect problem("{start}{each("2026-01-23", "2026-01-09")},8,3")
     == "line 4: list each sprint once, with the oldest first"

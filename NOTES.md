@@ -1,7 +1,12 @@
 # Notes
 
 ## Open questions
-None.
+- **May a break that was announced later help to give a sprint's length?** It does today, and that
+  is the one exception to rule 13. It touches only a forecast from the first sprint's end, without
+  `--sprint-days`, when every gap between sprints holds such a break. Say that the only two sprints
+  ended 28 days apart. Listing a 14-day break between them makes them 14-day sprints, and so moves
+  that forecast's dates. The length was already taken to be known from the start, and using 28 days
+  would let the break excuse a missed promise. The other choice is to ask for `--sprint-days` there.
 
 ## Rules that must always hold
 1. The same files and options always give the same forecast.
@@ -17,11 +22,16 @@ None.
 10. No forecast is scored as still waiting after its milestone was reached.
 11. Whether a promise counts in *Share kept* never depends on whether or when its milestone was
     reached.
+12. No promised date is inside a break or a freeze that its forecast knew of.
+13. A calendar row announced after a past forecast's day never changes what that forecast promised.
+
+Rules 2 and 4 hold with any calendar.
 
 ## Other rules
 - Added items go ahead of every open milestone, and those added in its last sprint hold it up. So a
   milestone is reached at the end of the first sprint by which the finished items cover its own and
-  all those added so far. After that it stays reached, whatever is added.
+  all those added so far. After that it stays reached, whatever is added. If that sprint ends in a
+  freeze, it's reached at the next that ends outside every freeze, whatever is added meanwhile.
 - The method is scored by the promises kept at each level, and by *Error*. The coach gives the
   number of items that were left at the time, since working it out later would use hindsight.
 - A promise is due when its date is on or before the last listed sprint's last day. Each level is
@@ -38,12 +48,23 @@ None.
 - A forecast starts from the last listed sprint. A stale history gets no warning, and nor does one
   that runs into the future. The coach lists the sprints that have ended, up to the latest, and no
   planned ones.
-- The sprints' last days have to be evenly spaced. A gap is refused, so a break has to be listed as
-  sprints, which are then drawn like any others. For an end that moved for a holiday, the coach
-  enters the usual day.
+- A sprint's length counts only the days outside breaks, weekends included, and it ends on the day
+  that completes its length. A day in two breaks counts once, and one in both kinds is a break day.
+- The past sprints' last days have to be evenly spaced by that count, and outside every break, or
+  the file is refused. For one end that moved for a holiday, the coach enters the usual day.
+- A sprint that ends in a freeze has the chances of the sprint before, or 0 if it's the first.
+- A past forecast's dates, chances, verdicts and *Error* use only the calendar's rows that were
+  announced on or before its `as_of`. `forecast` and `chances` use every row. `reached` is taken as
+  given, even inside a break or a freeze.
+- A calendar row's `kind` is `break` or `freeze`, in any case. Its `to` can't be before its `from`,
+  nor its `announced` after it. A blank `announced` means `from`, but the column has to be there.
+- The `Calendar:` line counts all of the file's rows, even repeated ones. A calendar with no rows is
+  refused, like any other file.
 - A sprint's length is taken to be known from the start, so a forecast can be checked from the first
   sprint's end, though the length comes from the gap after it.
 - A count is a whole number up to 4,294,967,295. A horizon that runs past the year 9999 is refused.
+  `check` counts it from each forecast's day with the breaks known then, and from the last listed
+  sprint with none. So a break that no forecast knew of can't get the horizon refused.
 - A confidence level is above 0 and at most 100, with up to two decimal places. A chance that equals
   it reaches it. Levels are shown lowest first, and once each.
 - A `no promise` row of a forecast shows the chance at the horizon.

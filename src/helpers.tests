@@ -1,5 +1,6 @@
 import big { Nat }
 import time { Date }
+import ./calendar { Calendar }
 import ./chance { Chance }
 import ./odds { Sprint }
 
@@ -10,6 +11,10 @@ pub fn chance_of(favorable: u64, possible: u64) -> Chance {
 pub fn sprint(finished: u32, added: u32) -> Sprint { Sprint { finished, added } }
 
 pub fn day(text: Str) -> Date { Date.parse(text) else panic("the test gave a date") }
+
+pub const calendar_header = "kind,from,to,announced\n"
+
+pub fn calendar_of(rows: Str) -> Calendar { calendar.parse("{calendar_header}{rows}") }
 
 // These are small enough for every future to be listed.
 pub type FewItems = u32 where it <= 6

@@ -1,5 +1,5 @@
 // The team's breaks, whose days belong to no sprint, and the freezes, when nothing may go live.
-import time { Date }
+import time { Date, epoch_day }
 import ./sheet { Invalid, Row }
 import ./spelling { name_key }
 
@@ -16,6 +16,69 @@ pub type Calendar { pub readonly periods: List<Period> }
   }
 
 pub fn Calendar.empty() -> Calendar { Calendar { periods: [] } }
+
+// True if a period of this kind holds the day, which is numbered as by `epoch_day`.
+pub spec fn is_inside(calendar: Calendar, kind: Kind, day: Int) -> Bool {
+  any period in calendar.periods {
+    period.kind == kind and epoch_day(period.from) <= day <= epoch_day(period.to)
+  }
+}
+
+// A work day is any day outside the breaks, even at a weekend. This counts those that are after
+// `start`, up to and including `end`.
+pub spec fn work_days(calendar: Calendar, start: Int, end: Int) -> Int {
+  decreases end - start
+  claim 0 <= result <= max(end - start, 0)
+
+  if end <= start { return 0 }
+  work_days(calendar, start, end - 1) + if is_inside(calendar, :break, end) { 0 } else { 1 }
+}
+
+// True if `date` is the day that completes `count` work days after `start`.
+pub spec fn completes(calendar: Calendar, start: Date, count: Int, date: Date) -> Bool {
+  not is_inside(calendar, :break, epoch_day(date))
+    and work_days(calendar, epoch_day(start), epoch_day(date)) == count
+}
+
+pub fn Calendar.has(self, kind: Kind, day: Date) -> Bool {
+  claim result == is_inside(self, kind, epoch_day(day))
+
+  @periods.any(period => period.kind == kind and period.from <= day <= period.to)
+}
+
+pub fn Calendar.work_days_between(self, start: Date, end: Date) -> Int {
+  claim result == work_days(self, epoch_day(start), epoch_day(end))
+
+  var passed = start, count = 0
+  for period in @periods {
+    if end < period.from { break }
+    if period.kind is :freeze or period.to <= passed { continue }
+    count += max(time.days_between(passed, period.from) - 1, 0)
+    passed = period.to
+  }
+
+  count + max(time.days_between(passed, end), 0)
+}
+
+// Returns none if the day would be after the year 9999.
+pub fn Calendar.plus_work_days(self, start: Date, count: Int) -> Date? {
+  require count >= 1
+  claim if result is some(date) { completes(self, start, count, date) }
+  claim every date: Date {
+    if completes(self, start, count, date) { result == date }
+  }
+
+  var passed = start, left = count
+  for period in @periods {
+    if period.kind is :freeze or period.to <= passed { continue }
+    before_break = max(time.days_between(passed, period.from) - 1, 0)
+    if left <= before_break { break }
+    left -= before_break
+    passed = period.to
+  }
+
+  passed.plus_days(left)
+}
 
 pub fn parse(text: Str) -> Calendar {
   from_rows(sheet.rows(text, ["kind", "from", "to", "announced"]))

@@ -36,3 +36,33 @@ test "a bad row is refused by its line and column" {
 test "a calendar with no rows is refused" {
   expect problem("") == "there are no breaks or freezes, so leave out --calendar"
 }
+
+test "a period holds its first and last days" {
+  frozen = calendar_of("freeze,2027-02-06,2027-02-19,")
+  expect frozen.has(:freeze, day(each("2027-02-06", "2027-02-19")))
+  expect not frozen.has(:freeze, day(each("2027-02-05", "2027-02-20")))
+  expect not frozen.has(:break, day("2027-02-06"))
+}
+
+test "a 14-day sprint ends on the day that completes its length" {
+  (rows, end) = each(
+    ("break,2027-02-05,2027-02-11,", "2027-02-12"),
+    ("break,2027-02-06,2027-02-12,", "2027-02-05"),
+    ("break,2027-01-23,2027-01-23,", "2027-02-06"),
+    ("break,2027-01-01,2027-01-21,", "2027-02-05"),
+    ("freeze,2027-02-05,2027-02-11,", "2027-02-05"),
+    ("freeze,2027-02-01,2027-02-20,\nbreak,2027-02-05,2027-02-11,", "2027-02-12"),
+    ("break,2027-02-05,2027-02-11,\nbreak,2027-02-05,2027-02-11,", "2027-02-12"),
+    ("break,2027-02-06,2027-02-07,\nbreak,2027-02-05,2027-02-11,", "2027-02-12"),
+    ("break,2027-02-08,2027-02-18,\nbreak,2027-02-05,2027-02-11,", "2027-02-19"),
+    ("break,2027-02-12,2027-02-18,\nbreak,2027-02-05,2027-02-11,", "2027-02-19"),
+    ("break,2027-02-05,9999-12-30,", "9999-12-31"),
+  )
+  expect calendar_of(rows).plus_work_days(day("2027-01-22"), 14) == day(end)
+  expect calendar_of(rows).work_days_between(day("2027-01-22"), day(end)) == 14
+}
+
+test "there's no work day after a break that runs to the end of 9999" {
+  endless = calendar_of("break,2027-02-05,9999-12-31,")
+  expect endless.plus_work_days(day("2027-01-22"), each(14, Int.max_value())) is none
+}

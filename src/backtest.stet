@@ -1,5 +1,6 @@
 // Makes each past forecast again, and compares it with what happened.
 import time { Date, epoch_day }
+import ./calendar { work_days }
 import ./chance { Confidence }
 import ./forecast { Forecast, FutureSprint, is_earliest, is_sure_by }
 import ./history { History, is_sprints_after }
@@ -89,7 +90,7 @@ pub fn Replay.judge(self, level: Confidence) -> JudgedPromise? {
   // The date is counted from the replay's own day, to the earliest sprint that reaches the level.
   claim if succeeds and result is some(made) {
     is_earliest(@outlook, made.ahead, level)
-      and is_sprints_after(made.date, @past.as_of, made.ahead, @outlook.history.sprint_days)
+      and is_sprints_after(made.date, @past.as_of, made.ahead, @outlook.history)
   }
 
   claim if succeeds and result is some(made) {
@@ -125,7 +126,11 @@ pub fn Replay.error(self) -> F64? {
 
 // True if the milestone was reached, or a whole sprint has been recorded since the forecast.
 pub spec fn has_known_outcome(replayed: Replay) -> Bool {
+  known = replayed.outlook.history
   replayed.past.reached is not none
-    or epoch_day(replayed.past.as_of) + replayed.outlook.history.sprint_days
-      <= epoch_day(replayed.last_recorded)
+    or known.sprint_days <= work_days(
+      known.calendar,
+      epoch_day(replayed.past.as_of),
+      epoch_day(replayed.last_recorded),
+    )
 }

@@ -97,7 +97,7 @@ pub spec fn is_true_of(future: FutureSprint, outlook: Forecast) -> Bool {
   history = outlook.history
   past = draws_of(history)
   last_end = history.sprints[history.sprints.size - 1].ended
-  is_sprints_after(future.date, last_end, future.ahead, history.sprint_days)
+  is_sprints_after(future.date, last_end, future.ahead, history)
     and future.chance.favorable.value()
       == futures_reaching(past, outlook.milestone.items_left, future.ahead)
     and future.chance.possible.value() == power(past.size, future.ahead)

@@ -1,5 +1,6 @@
-// The past sprints, and the calendar that they set for future ones.
+// The past sprints, and the dates that they and the calendar set for future ones.
 import time { Date, epoch_day }
+import ./calendar { Calendar, completes, is_inside, work_days }
 import ./odds { Sprint }
 import ./sheet { Invalid, Row }
 
@@ -8,13 +9,28 @@ pub type SprintDays = u32 where it >= 1, "must be at least 1"
 pub data PastSprint { ended: Date, counts: Sprint }
 
 // The oldest sprint is first.
-pub type History { pub readonly sprints: List<PastSprint>, pub readonly sprint_days: SprintDays }
-  where sprints.size > 0
-  claim are_evenly_spaced(@sprints, @sprint_days)
+pub type History {
+  pub readonly sprints: List<PastSprint>,
+  pub readonly sprint_days: SprintDays,
+  pub readonly calendar: Calendar,
+} where sprints.size > 0
+  claim are_in_order(@sprints)
+  claim end_outside_breaks(@sprints, @calendar)
+  claim are_evenly_spaced(@sprints, @sprint_days, @calendar)
 
-pub spec fn are_evenly_spaced(sprints: [PastSprint], days: Int) -> Bool {
-  every i, sprint in sprints {
-    epoch_day(sprint.ended) == epoch_day(sprints[0].ended) + i * days
+pub spec fn are_in_order(sprints: [PastSprint]) -> Bool {
+  every i in 0..sprints.size {
+    every j in 0..i { sprints[j].ended < sprints[i].ended }
+  }
+}
+
+pub spec fn end_outside_breaks(sprints: [PastSprint], calendar: Calendar) -> Bool {
+  every sprint in sprints { not is_inside(calendar, :break, epoch_day(sprint.ended)) }
+}
+
+pub spec fn are_evenly_spaced(sprints: [PastSprint], days: Int, calendar: Calendar) -> Bool {
+  every i in 1..sprints.size {
+    work_days(calendar, epoch_day(sprints[i - 1].ended), epoch_day(sprints[i].ended)) == days
   }
 }
 
@@ -39,36 +55,39 @@ pub fn History.as_of(self, day: Date) -> History? {
   }
 
   sprints = @sprints[..@sprints.partition_point(sprint => sprint.ended <= day)]
-  if sprints.is_empty() { none } else { History { sprints, sprint_days: @sprint_days } }
+  if sprints.is_empty() {
+    none
+  } else {
+    History { sprints, sprint_days: @sprint_days, calendar: @calendar }
+  }
 }
 
-// True if `date` is `ahead` whole sprints after the day `start`.
-pub spec fn is_sprints_after(date: Date, start: Date, ahead: Int, sprint_days: Int) -> Bool {
-  epoch_day(date) == epoch_day(start) + ahead * sprint_days
+// True if `date` completes `ahead` of the history's sprints after the day `start`.
+pub spec fn is_sprints_after(date: Date, start: Date, ahead: Int, history: History) -> Bool {
+  completes(history.calendar, start, ahead * history.sprint_days, date)
 }
 
 // Returns the last day of a future sprint, where the next one is 1 ahead.
 pub fn History.future_end(self, ahead: Int) -> Date {
-  claim if succeeds { is_sprints_after(result, @last_end(), ahead, @sprint_days) }
+  require ahead >= 1
+  claim if succeeds { is_sprints_after(result, @last_end(), ahead, self) }
 
-  // It fails only if the calendar has no such day.
+  // It fails only if there's no such day up to the year 9999.
   claim every date: Date {
-    if is_sprints_after(date, @last_end(), ahead, @sprint_days) { succeeds }
-  } by {
-    time.epoch_day_round_trip(date)
+    if is_sprints_after(date, @last_end(), ahead, self) { succeeds and result == date }
   }
 
   days = ahead.checked_mul(@sprint_days) else fail BeyondCalendar {}
-  @last_end().plus_days(days) else fail BeyondCalendar {}
+  @calendar.plus_work_days(@last_end(), days) else fail BeyondCalendar {}
 }
 
 // A sprint is as long as the gap between the first two, unless `given_days` says. Every gap has to
-// be that long, since a row that's missing or repeated would skew the draws.
-pub fn parse(text: Str, given_days: SprintDays?) -> History {
-  from_rows(sheet.rows(text, ["ended", "finished", "added"]), given_days)
+// be that long, since a row that's missing or repeated would skew the draws. Breaks don't count.
+pub fn parse(text: Str, given_days: SprintDays?, calendar: Calendar = Calendar.empty()) -> History {
+  from_rows(sheet.rows(text, ["ended", "finished", "added"]), given_days, calendar)
 }
 
-fn from_rows(rows: [Row], given_days: SprintDays?) -> History {
+fn from_rows(rows: [Row], given_days: SprintDays?, calendar: Calendar) -> History {
   // Each row is one sprint, which keeps that row's date and both of its counts.
   claim if succeeds {
     result.sprints.size == rows.size
@@ -76,16 +95,24 @@ fn from_rows(rows: [Row], given_days: SprintDays?) -> History {
   }
 
   claim if succeeds and given_days is some(days) { result.sprint_days == days }
+  claim if succeeds { result.calendar == calendar }
 
   var sprints = List<PastSprint>(), known_days = given_days
   for at, row in rows {
     invariant sprints.size == at and every i in 0..at { is_read_from(sprints[i], rows[i]) }
-    invariant if known_days is some(days) { are_evenly_spaced(sprints, days) } else { at <= 1 }
+    invariant are_in_order(sprints) and end_outside_breaks(sprints, calendar)
+    invariant if known_days is some(days) {
+      are_evenly_spaced(sprints, days, calendar)
+    } else {
+      at <= 1
+    }
+
     invariant given_days is none or known_days == given_days
 
     ended = row.date("ended")
+    if calendar.has(:break, ended) { fail row.invalid("this sprint ends inside a break") }
     if sprints.last() is some(previous) {
-      gap = SprintDays.of(time.days_between(previous.ended, ended))
+      gap = SprintDays.of(calendar.work_days_between(previous.ended, ended))
         else fail row.invalid("list each sprint once, with the oldest first")
       if known_days is some(days) and gap != days {
         fail row.invalid("this is a {gap}-day sprint, but {days}-day sprints were expected")
@@ -104,7 +131,7 @@ fn from_rows(rows: [Row], given_days: SprintDays?) -> History {
 
   sprint_days = known_days
     else fail Invalid { message: "there's only one sprint, so give its length with --sprint-days" }
-  History { sprints, sprint_days }
+  History { sprints, sprint_days, calendar }
 }
 
 spec fn is_read_from(sprint: PastSprint, row: Row) -> Bool {

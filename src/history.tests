@@ -1,9 +1,13 @@
-import ./helpers { day, sprint }
+import ./helpers { calendar_of, day, sprint }
 
 const header = "ended,finished,added\n"
 
-fn problem(text: Str, given_days: SprintDays? = none) -> Text {
-  _ = parse(text, given_days) catch e { return e.message }
+fn problem(
+  text: Str,
+  given_days: SprintDays? = none,
+  calendar: Calendar = Calendar.empty(),
+) -> Text {
+  _ = parse(text, given_days, calendar) catch e { return e.message }
   "accepted"
 }
 
@@ -50,4 +54,32 @@ test "the history as of a day has the sprints that had ended by its close" {
 test "a century is a leap year only every 400 years" {
   expect "{parse("{header}2100-02-15,8,3", 14).future_end(1)}" == "2100-03-01"
   expect "{parse("{header}2400-02-15,8,3", 14).future_end(1)}" == "2400-02-29"
+}
+
+const holidays = "break,2026-12-21,2027-01-03,\nbreak,2027-01-22,2027-01-28,"
+
+test "a break's days belong to no sprint, past or future" {
+  history = parse("{header}2026-12-11,3,1\n2027-01-08,2,1", none, calendar_of(holidays))
+  expect history.sprint_days == 14
+  expect "{history.future_end(1)} {history.future_end(2)}" == "2027-01-29 2027-02-12"
+}
+
+test "sprints have to be evenly spaced by the days outside breaks" {
+  expect problem(
+    "{header}2026-11-13,3,1\n2026-12-11,3,1\n2027-01-08,2,1",
+    none,
+    calendar_of(holidays),
+  ) == "line 4: this is a 14-day sprint, but 28-day sprints were expected"
+  expect problem("{header}2026-12-11,3,1\n2027-01-08,2,1", 28, calendar_of(holidays))
+    == "line 3: this is a 14-day sprint, but 28-day sprints were expected"
+  expect problem("{header}2027-01-08,3,1\n2026-12-11,2,1", none, calendar_of(holidays))
+    == "line 3: list each sprint once, with the oldest first"
+}
+
+test "no sprint may end inside a break, even the first" {
+  ended = each("2026-12-21", "2027-01-03")
+  expect problem("{header}{ended},3,1", 14, calendar_of(holidays))
+    == "line 2: this sprint ends inside a break"
+  expect problem("{header}2026-12-06,3,1\n{ended},3,1", 14, calendar_of(holidays))
+    == "line 3: this sprint ends inside a break"
 }

@@ -45,6 +45,10 @@ pub fn replay(history: History, past: PastMilestone, horizon: Horizon) -> Replay
   claim result.outlook.history.sprint_days == history.sprint_days
   claim every sprint in result.outlook.history.sprints { sprint.ended <= past.as_of }
 
+  // Nor has any break or freeze that was announced later.
+  claim result.outlook.history.calendar.periods
+    == history.calendar.periods.filter(period => period.announced <= past.as_of)
+
   known = history.as_of(past.as_of) else panic("a past milestone dates from a sprint's end")
   outlook = forecast.for_milestones(known, [past.milestone], horizon)[0]
   Replay { past, outlook, last_recorded: history.last_end() }

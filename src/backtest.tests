@@ -1,5 +1,5 @@
 import ./backlog { Milestone }
-import ./helpers { ShortHistory, chance_of, count_by_listing, day, draws }
+import ./helpers { ShortHistory, calendar_of, chance_of, count_by_listing, day, draws }
 
 // The sprints last a day each, and the first ends on January 1.
 fn daily(results: [(u32, u32)]) -> History {
@@ -77,4 +77,36 @@ test "an uncertain forecast's error adds up the squared gaps" {
   // The chances are 1/2, 3/4 and 7/8, and the outcomes are 0, 1 and 1.
   replayed = replay(daily([(1, 0), (0, 0), (0, 0), (1, 0)]), milestone(2, 1, 4), 3)
   expect replayed.error() == 1.0 / 4.0 + 1.0 / 16.0 + 1.0 / 64.0
+}
+
+// The team stopped on January 3 and 4, and so reached this milestone on the 5th and not the 3rd.
+fn interrupted(announced: Int) -> Replay {
+  sprints = history.parse(
+    "ended,finished,added\n2026-01-01,1,0\n2026-01-02,1,0\n2026-01-05,1,0",
+    none,
+    calendar_of("break,2026-01-03,2026-01-04,{january(announced)}"),
+  )
+  replay(sprints, milestone(2, 1, 5), 10)
+}
+
+test "a replay knows of a break that was announced by its day" {
+  replayed = interrupted(announced: each(1, 2))
+  expect replayed.judge(85) == JudgedPromise { ahead: 1, date: january(5), verdict: :kept }
+  expect replayed.error() == 0.0
+}
+
+test "a break that was announced later doesn't excuse a missed promise" {
+  replayed = interrupted(announced: 3)
+  expect replayed.judge(85) == JudgedPromise { ahead: 1, date: january(3), verdict: :missed }
+  expect replayed.error() == 2.0
+}
+
+test "a sprint's length is known from the start, even if a later break is in the only gap" {
+  sprints = history.parse(
+    "ended,finished,added\n2026-01-01,1,0\n2026-01-29,1,0",
+    none,
+    calendar_of("break,2026-01-05,2026-01-18,"),
+  )
+  expect replay(sprints, milestone(1, 1, 29), 10).judge(85)
+    == JudgedPromise { ahead: 1, date: january(15), verdict: :missed }
 }

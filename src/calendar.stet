@@ -17,6 +17,13 @@ pub type Calendar { pub readonly periods: List<Period> }
 
 pub fn Calendar.empty() -> Calendar { Calendar { periods: [] } }
 
+// The calendar as the team knew it at the end of `day`.
+pub fn Calendar.as_of(self, day: Date) -> Calendar {
+  claim result.periods == @periods.filter(period => period.announced <= day)
+
+  Calendar { periods: @periods.filter(period => period.announced <= day) }
+}
+
 // True if a period of this kind holds the day, which is numbered as by `epoch_day`.
 pub spec fn is_inside(calendar: Calendar, kind: Kind, day: Int) -> Bool {
   any period in calendar.periods {

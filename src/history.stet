@@ -52,14 +52,12 @@ pub fn History.as_of(self, day: Date) -> History? {
   claim if result is some(known) {
     known.sprints == @sprints.filter(sprint => sprint.ended <= day)
       and known.sprint_days == @sprint_days
+      and known.calendar.periods == @calendar.periods.filter(period => period.announced <= day)
   }
 
   sprints = @sprints[..@sprints.partition_point(sprint => sprint.ended <= day)]
-  if sprints.is_empty() {
-    none
-  } else {
-    History { sprints, sprint_days: @sprint_days, calendar: @calendar }
-  }
+  if sprints.is_empty() { return none }
+  History { sprints, sprint_days: @sprint_days, calendar: @calendar.as_of(day) }
 }
 
 // True if `date` completes `ahead` of the history's sprints after the day `start`.

@@ -34,10 +34,8 @@ pub fn replay(history: History, past: PastMilestone, horizon: Horizon) -> Replay
   claim result.past == past and result.last_recorded == history.last_end()
 
   // No sprint that ended later has a say.
-  claim odds.is_exact(
-    result.outlook.chances,
-    history.sprints.filter(sprint => sprint.ended <= past.as_of).map(sprint => sprint.counts),
-    past.milestone.items_left,
+  claim forecast.are_exact(
+    result.outlook.chances, result.outlook.history, past.milestone.items_left,
   )
   claim result.outlook.chances.size == horizon
   claim result.outlook.history.sprints

@@ -1,9 +1,9 @@
 // Puts the history and the backlog together.
-import big { power }
+import big { Nat, power }
 import time { Date }
 import ./backlog { Milestone }
 import ./chance { Chance, Confidence }
-import ./history { History, is_sprints_after }
+import ./history { History, is_frozen, is_sprints_after }
 import ./odds { Horizon, futures_reaching }
 import ./promise { promised_sprint }
 
@@ -14,7 +14,7 @@ pub type Forecast {
   pub readonly milestone: Milestone,
   pub readonly chances: List<Chance>,
 } where chances.size > 0
-  claim odds.is_exact(@chances, draws_of(@history), @milestone.items_left)
+  claim are_exact(@chances, @history, @milestone.items_left)
 
 // The sprint that's `ahead` of the history: its last day, and the chance of being done by then.
 pub data FutureSprint { ahead: Int, date: Date, chance: Chance }
@@ -29,21 +29,32 @@ pub fn for_milestones(
     result[i].milestone == milestone
       and result[i].history == history
       and result[i].chances.size == horizon
-      and odds.is_exact(
-        result[i].chances,
-        history.sprints.map(sprint => sprint.counts),
-        milestone.items_left,
-      )
+      and are_exact(result[i].chances, history, milestone.items_left)
   }
 
   items_left = milestones.map(milestone => milestone.items_left)
   var forecasts = List<Forecast>()
-  for i, chances in take odds.chances(history.draws(), items_left, horizon) {
+  for i, work_done in take odds.chances(history.draws(), items_left, horizon) {
+    chances = wait_out_freezes(work_done, history)
     forecasts.push(Forecast { history, milestone: milestones[i], chances })
   }
 
   forecasts
 }
+
+// Turns the chances that a milestone's work is done into the chances that it's reached. Work that's
+// done stays done while it waits, so a sprint that ends outside the freezes keeps its chance.
+fn wait_out_freezes(take chances: List<Chance>, history: History) -> List<Chance> {
+  for i in 0..chances.size {
+    if history.ends_in_freeze(i + 1) {
+      chances[i] = if i == 0 { no_chance() } else { chances[i - 1] }
+    }
+  }
+
+  chances
+}
+
+fn no_chance() -> Chance { Chance { favorable: Nat.zero(), possible: Nat.from_u64(1) } }
 
 pub fn Forecast.sprint(self, ahead: Int) -> FutureSprint {
   require 1 <= ahead <= @chances.size
@@ -78,11 +89,37 @@ pub spec fn draws_of(history: History) -> [odds.Sprint] {
   history.sprints.map(sprint => sprint.counts)
 }
 
+// The latest of the next `ahead` sprints that ends outside every freeze, or 0 if none does.
+pub spec fn last_unfrozen(history: History, ahead: Int) -> Int {
+  claim 0 <= result <= max(ahead, 0)
+
+  if ahead <= 0 { return 0 }
+  if is_frozen(history, ahead) { last_unfrozen(history, ahead - 1) } else { ahead }
+}
+
+// A milestone is reached within `ahead` sprints if its work is done by the last unfrozen one. So
+// these two count the futures of that length.
+pub spec fn possible_futures(history: History, ahead: Int) -> Int {
+  power(history.sprints.size, last_unfrozen(history, ahead))
+}
+
+pub spec fn favorable_futures(history: History, left: Int, ahead: Int) -> Int {
+  sprints = last_unfrozen(history, ahead)
+  if sprints == 0 { 0 } else { futures_reaching(draws_of(history), left, sprints) }
+}
+
+// True if `chances[i]` is the exact chance of reaching a milestone within i + 1 sprints.
+pub spec fn are_exact(chances: [Chance], history: History, left: Int) -> Bool {
+  every i, chance in chances {
+    chance.favorable.value() == favorable_futures(history, left, i + 1)
+      and chance.possible.value() == possible_futures(history, i + 1)
+  }
+}
+
 // True if at least `level` of the possible futures reach the milestone within `ahead` sprints.
 pub spec fn is_sure_by(outlook: Forecast, ahead: Int, level: Confidence) -> Bool {
-  past = draws_of(outlook.history)
-  10_000 * futures_reaching(past, outlook.milestone.items_left, ahead)
-    >= level.units * power(past.size, ahead)
+  10_000 * favorable_futures(outlook.history, outlook.milestone.items_left, ahead)
+    >= level.units * possible_futures(outlook.history, ahead)
 }
 
 // True if this is the first sprint in the horizon that reaches the level.
@@ -95,10 +132,9 @@ pub spec fn is_earliest(outlook: Forecast, ahead: Int, level: Confidence) -> Boo
 // True if the date and the chance both belong to the sprint that's `future.ahead`.
 pub spec fn is_true_of(future: FutureSprint, outlook: Forecast) -> Bool {
   history = outlook.history
-  past = draws_of(history)
   last_end = history.sprints[history.sprints.size - 1].ended
   is_sprints_after(future.date, last_end, future.ahead, history)
     and future.chance.favorable.value()
-      == futures_reaching(past, outlook.milestone.items_left, future.ahead)
-    and future.chance.possible.value() == power(past.size, future.ahead)
+      == favorable_futures(history, outlook.milestone.items_left, future.ahead)
+    and future.chance.possible.value() == possible_futures(history, future.ahead)
 }

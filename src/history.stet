@@ -79,6 +79,24 @@ pub fn History.future_end(self, ahead: Int) -> Date {
   @calendar.plus_work_days(@last_end(), days) else fail BeyondCalendar {}
 }
 
+// True if the future sprint that's `ahead` has its last day inside a freeze.
+pub spec fn is_frozen(history: History, ahead: Int) -> Bool {
+  last_end = history.sprints[history.sprints.size - 1].ended
+  any date: Date {
+    is_sprints_after(date, last_end, ahead, history)
+      and is_inside(history.calendar, :freeze, epoch_day(date))
+  }
+}
+
+pub fn History.ends_in_freeze(self, ahead: Int) -> Bool {
+  require ahead >= 1
+  claim result == is_frozen(self, ahead)
+
+  // No freeze lasts beyond the year 9999.
+  last_day = @future_end(ahead) catch BeyondCalendar(_) { return false }
+  @calendar.has(:freeze, last_day)
+}
+
 // A sprint is as long as the gap between the first two, unless `given_days` says. Every gap has to
 // be that long, since a row that's missing or repeated would skew the draws. Breaks don't count.
 pub fn parse(text: Str, given_days: SprintDays?, calendar: Calendar = Calendar.empty()) -> History {

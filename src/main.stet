@@ -5,23 +5,26 @@ import system
 import tasks
 import ./backlog
 import ./backtest
+import ./calendar { Calendar }
 import ./chance { Confidence }
 import ./forecast
 import ./history { BeyondCalendar, History, SprintDays }
 import ./odds { Horizon }
-import ./past_milestones
+import ./past_milestones { PastMilestone }
 import ./report
 import ./sheet { Invalid }
 
 // Turns past sprint results into exact finishing odds for a growing backlog.
 //
 // The files are CSV, with these columns:
-//   SPRINTS  ended,finished,added
-//   BACKLOG  item,milestone
-//   PAST     milestone,as_of,items_left,reached
+//   SPRINTS     ended,finished,added
+//   BACKLOG     item,milestone
+//   PAST        milestone,as_of,items_left,reached
+//   --calendar  kind,from,to,announced
 data Options {
   horizon: Horizon = 26,     // how many sprints to look ahead
   sprint_days: SprintDays?,  // a sprint's length, needed if there's only one in SPRINTS
+  calendar: cli.File?,       // the breaks and freezes to forecast around
   memory: Megabytes = 1024,  // about how many megabytes the work may use
   command: Command,
 }
@@ -52,9 +55,25 @@ fn load<T: Owned>(file: cli.File, parse: fn(Str) -> T fails Invalid) -> T {
 }
 
 fn load_history(file: cli.File, options: Options) -> History {
-  past = load(file, text => history.parse(text, options.sprint_days))
-  _ = past.future_end(options.horizon)  // A horizon with no date is refused before the long work.
+  listed = if options.calendar is some(named) {
+    load(named, calendar.parse)
+  } else {
+    Calendar.empty()
+  }
+
+  past = load(file, text => history.parse(text, options.sprint_days, listed))
+
+  // A horizon with no date is refused before the long work. In `check`, a break counts only against
+  // the forecasts that knew of it, which is left to `load_past`.
+  known = if options.command is :check(_, _, _) { Calendar.empty() } else { listed }
+  _ = past.future_end_by(known, options.horizon)
   past
+}
+
+fn load_past(file: cli.File, past: History, horizon: Horizon) -> List<PastMilestone> {
+  milestones = load(file, text => past_milestones.parse(text, past))
+  for milestone in milestones { _ = past.as_of(milestone.as_of)?.future_end(horizon) }
+  milestones
 }
 
 fn run(options: Options) -> Text {
@@ -76,7 +95,7 @@ fn run(options: Options) -> Text {
     }
     :check(sprints_file, past_file, levels) => {
       past = load_history(sprints_file, options)
-      milestones = load(past_file, text => past_milestones.parse(text, past))
+      milestones = load_past(past_file, past, options.horizon)
       replays = milestones.map(milestone => backtest.replay(past, milestone, options.horizon))
       report.scorecard(past, replays, levels.in_order(), options.horizon)
     }

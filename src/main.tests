@@ -1,6 +1,6 @@
 // These tests run the real main on a simulated machine.
 import server/scenarios { CommandResult, run_command, start_command, write_file }
-import ./helpers { ShortHistory, ShortHorizon, count_by_listing, draws }
+import ./helpers { ShortHistory, ShortHorizon, calendar_header, count_by_listing, draws }
 import ./plain_model { Hundredths, Record, Team, two_places }
 
 // Each sprint is a coin toss between a gain of 2 items and none, so the odds can be checked by
@@ -8,6 +8,9 @@ import ./plain_model { Hundredths, Record, Team, two_places }
 const coin_sprints = "ended,finished,added\n2026-01-09,3,1\n2026-01-23,4,4\n"
 const small_backlog = "item,milestone\na,\nb,Pilot\nc,\n"
 const small_past = "milestone,as_of,items_left,reached\nA,2026-01-09,2,2026-01-20\n"
+
+const small_calendar =
+  "{calendar_header}break,2026-01-26,2026-02-01,2026-01-05\nfreeze,2026-02-27,2026-03-01,\n"
 
 fn with_tool(scene: fn()) {
   scenarios.run(
@@ -412,6 +415,52 @@ test "each level is judged by its own date, if it has one" with scenarios {
   })
 }
 
+test "a calendar moves the dates, marks the freezes and has its rows counted" with scenarios {
+  with_tool(() => {
+    write_file("calendar", "{small_calendar}freeze,2026-02-27,2026-03-01,\n")
+    expect run_command("chances sprints backlog --horizon 3 --calendar calendar") == printed("""
+      History: 2 sprints of 14 days, to 2026-01-23
+      Horizon: 3 sprints, to 2026-03-13
+      Calendar: 1 break, 2 freezes
+
+      Sprints  Date         Pilot  (whole backlog)
+            1  2026-02-13  50.00%            0.00%
+            2  2026-02-27  50.00%            0.00%  freeze
+            3  2026-03-13  87.50%           50.00%
+      """)
+  })
+}
+
+test "a break can't take a horizon past the year 9999" with scenarios {
+  command = each("forecast sprints backlog", "chances sprints backlog", "check sprints past")
+  with_tool(() => {
+    write_file("past", "{past_header}A,2026-01-09,2,\n")
+    write_file("calendar", "{calendar_header}break,2026-06-01,9999-12-01,2026-01-09\n")
+    expect run_command("{command} --calendar calendar")
+      == refused("the horizon runs past the year 9999")
+  })
+}
+
+test "a break that no past forecast knew of can't get its horizon refused" with scenarios {
+  with_tool(() => {
+    write_file("past", small_past)
+    write_file("calendar", "{calendar_header}break,2026-06-01,9999-12-01,2026-01-10\n")
+    usual = run_command("check sprints past").stdout
+    expect run_command("check sprints past --calendar calendar") == CommandResult {
+      stdout: usual.replace("each forecast\n", "each forecast\nCalendar: 1 break, 0 freezes\n"),
+    }
+  })
+}
+
+test "check refuses a horizon that runs past the year 9999 from the last sprint" with scenarios {
+  with_tool(() => {
+    write_file("sprints", "ended,finished,added\n9999-12-30,1,0\n9999-12-31,1,0\n")
+    write_file("past", "{past_header}A,9999-12-30,1,\n")
+    expect run_command("check sprints past --horizon 1")
+      == refused("the horizon runs past the year 9999")
+  })
+}
+
 // Runs a command on the team's history, and returns its lines without their padding.
 fn words_printed(team: Team, command: Str, levels: [Hundredths]) -> List<Text> {
   write_file("sprints", team.sprints_file())
@@ -505,10 +554,11 @@ test "an option that's out of range is refused" with scenarios {
   })
 }
 
-table Input | contents: Str | command: Str {
-  sprints   | coin_sprints  | "check sprints past"
-  backlog   | small_backlog | "forecast sprints backlog"
-  past      | small_past    | "check sprints past"
+table Input | contents: Str  | command: Str {
+  sprints   | coin_sprints   | "check sprints past"
+  backlog   | small_backlog  | "forecast sprints backlog"
+  past      | small_past     | "check sprints past"
+  calendar  | small_calendar | "forecast sprints backlog --calendar calendar"
 }
 
 // Changes one byte of a valid file, or cuts the file short there.

@@ -1,9 +1,10 @@
 // Lays out what the commands print.
 import unicode { Align, format_table }
 import ./backtest { JudgedPromise, Replay }
+import ./calendar { Calendar }
 import ./chance { Confidence }
 import ./forecast { Forecast }
-import ./history { History }
+import ./history { History, is_frozen }
 import ./odds { Horizon }
 import ./score
 
@@ -98,9 +99,12 @@ fn chance_row(
   as_fractions: Bool,
 ) -> List<Text> {
   claim if succeeds {
-    result.size == 2 + forecasts.size
-      and result[0] == "{ahead}"
-      and result[1] == "{history.future_end(ahead)}"
+    result[0] == "{ahead}" and result[1] == "{history.future_end(ahead)}"
+  }
+
+  claim if succeeds and not is_frozen(history, ahead) { result.size == 2 + forecasts.size }
+  claim if succeeds and is_frozen(history, ahead) {
+    result.size == 3 + forecasts.size and result[2 + forecasts.size] == "freeze"
   }
 
   claim if succeeds and not as_fractions {
@@ -117,6 +121,7 @@ fn chance_row(
     row.push(if as_fractions { by_then.fraction_text() } else { by_then.percent_text() })
   }
 
+  if history.ends_in_freeze(ahead) { row.push("freeze") }
   row
 }
 
@@ -128,7 +133,9 @@ pub fn scorecard(
   horizon: Horizon,
 ) -> Text {
   sections: List<Text> = [
-    history_line(history) + "Horizon: {sprints_text(horizon)} from each forecast\n",
+    history_line(history)
+      + "Horizon: {sprints_text(horizon)} from each forecast\n"
+      + calendar_line(history.calendar),
     replay_table(replays, levels),
     level_table(replays, levels),
     mean_error_line(score.known_errors(replays)),
@@ -204,12 +211,21 @@ fn mean_error_line(errors: [F64]) -> Text {
 }
 
 fn heading(history: History, horizon: Horizon) -> Text {
-  history_line(history) + "Horizon: {sprints_text(horizon)}, to {history.future_end(horizon)}\n\n"
+  horizon_line = "Horizon: {sprints_text(horizon)}, to {history.future_end(horizon)}\n"
+  history_line(history) + horizon_line + calendar_line(history.calendar) + "\n"
 }
 
 fn history_line(history: History) -> Text {
   days = Int(history.sprint_days).with_noun("day", "days")
   "History: {sprints_text(history.sprints.size)} of {days}, to {history.last_end()}\n"
+}
+
+// A calendar's file has at least one row, so there's a line just when one was given.
+fn calendar_line(calendar: Calendar) -> Text {
+  if calendar.periods.is_empty() { return "" }
+  breaks = calendar.periods.count(period => period.kind is :break)
+  freezes = calendar.periods.count(period => period.kind is :freeze)
+  "Calendar: {breaks.with_noun("break", "breaks")}, {freezes.with_noun("freeze", "freezes")}\n"
 }
 
 fn sprints_text(count: Int) -> Text { count.with_noun("sprint", "sprints") }

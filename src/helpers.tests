@@ -25,17 +25,18 @@ pub type ShortHorizon = u32 where 1 <= it <= 5
 pub fn draws(history: ShortHistory) -> List<Sprint> { history.map(pair => sprint(pair.0, pair.1)) }
 
 // The slow model. It plays out every future, one at a time, and counts those in which the items
-// finished catch up with the items wanted.
-pub fn count_by_listing(past: [Sprint], left: Int, ahead: Int) -> Int {
+// finished catch up with the items wanted. At the sprints in `frozen`, finished work has to wait.
+pub fn count_by_listing(past: [Sprint], left: Int, ahead: Int, frozen: [Int] = []) -> Int {
   var favorable = 0
   for future in 0..past.size.pow(ahead) {
-    var digits = future, done = 0, wanted = left, is_reached = left == 0
-    for _ in 0..ahead {
+    var digits = future, done = 0, wanted = left, is_ready = left == 0, is_reached = left == 0
+    for number in 1..=ahead {
       Sprint { finished, added } = past[digits % past.size]
       digits /= past.size
       done += finished
       wanted += added
-      if done >= wanted { is_reached = true }
+      if done >= wanted { is_ready = true }
+      if is_ready and not frozen.has(number) { is_reached = true }
     }
 
     if is_reached { favorable += 1 }

@@ -737,11 +737,17 @@ fn words_printed(team: Team, command: Str, levels: [Hundredths]) -> List<Text> {
   var line = "{command} --horizon {team.horizon}"
   if team.past.size == 1 { line.add(" --sprint-days {team.sprint_days}") }
   for level in levels { line.add(" -c {two_places(level)}") }
+  if not team.calendar.is_empty() {
+    write_file("calendar", team.calendar_file())
+    line.add(" --calendar calendar")
+  }
 
   ran = run_command(line)
   expect (ran.exit_code, ran.stderr) == (0, "")
   ran.stdout.lines().map(row => row.words().list().join(" "))
 }
+
+fn with_and_without_calendar(team: Team) -> Team { each(team, Team { ..team, calendar: [] }) }
 
 type ChosenLevels = List<Hundredths> where 1 <= it.size <= 3
 type Stages = List<ItemCount> where 1 <= it.size <= 3
@@ -753,10 +759,11 @@ fn in_order(levels: ChosenLevels) -> List<Hundredths> {
 }
 
 test "forecast and chances print what the plain model does" (
-  team: Team,
+  drawn: Team,
   stages: Stages,
   levels: ChosenLevels,
 ) with scenarios {
+  team = with_and_without_calendar(drawn)
   var items = "item,milestone\n", milestones = List<(Text, Int)>()
   for i, count in stages {
     items.add("a,\n".repeat(count - 1) + "a,M{i}\n")
@@ -778,8 +785,9 @@ type Offset = Int where -1 <= it <= 1
 data PastRow { sprint: u8, items: ItemCount, reached: (ShortHorizon, Offset)? }
 type PastRows = List<PastRow> where 1 <= it.size <= 6
 
-test "check prints what the plain model does" (team: Team, rows: PastRows, levels: ChosenLevels)
+test "check prints what the plain model does" (drawn: Team, rows: PastRows, levels: ChosenLevels)
     with scenarios {
+  team = with_and_without_calendar(drawn)
   var text = "{past_header}", records = List<Record>()
   for i, row in rows {
     known = 1 + Int(row.sprint) % team.past.size

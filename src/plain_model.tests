@@ -12,12 +12,23 @@ pub table FirstEnd | year: Int | month: Int | day: Int {
 pub type SprintLength = Int where 1 <= it <= 31
 pub type Hundredths = Int where 1 <= it <= 10_000
 
-// Days are counted from the first sprint's end, which is day 0.
+pub type FewSprints = Int where 0 <= it <= 8
+pub type FewDays = Int where 0 <= it <= 2
+
+// A number of days that's near a whole number of sprints, so that it often meets a sprint's end.
+pub data Span { sprints: FewSprints, days: FewDays }
+
+// `announced` is blank if there's no `notice`.
+pub data CalendarRow { is_break: Bool, start: Span, length: Span, notice: Span? }
+pub type CalendarRows = List<CalendarRow> where it.size <= 5
+
+// Days are counted from `first_end`, which is day 0. A break there delays the first sprint's end.
 pub data Team {
   past: ShortHistory,
   first_end: FirstEnd,
   sprint_days: SprintLength,
   horizon: ShortHorizon,
+  calendar: CalendarRows,
 }
 
 pub fn Team.date(self, days: Int) -> Text {
@@ -40,8 +51,52 @@ pub fn Team.date(self, days: Int) -> Text {
   "{year}-{month.zero_pad(2)}-{day.zero_pad(2)}"
 }
 
+fn Team.days(self, span: Span) -> Int { max(span.sprints * @sprint_days + span.days - 1, 0) }
+
+fn Team.from(self, row: CalendarRow) -> Int { @days(row.start) }
+
+fn Team.to(self, row: CalendarRow) -> Int { @from(row) + @days(row.length) }
+
+fn Team.announced(self, row: CalendarRow) -> Int {
+  if row.notice is some(notice) { max(@from(row) - @days(notice), 0) } else { @from(row) }
+}
+
+fn Team.rows_on(self, day: Int) -> List<CalendarRow> {
+  @calendar.filter(row => @from(row) <= day <= @to(row))
+}
+
+fn Team.is_break_day(self, day: Int) -> Bool { @rows_on(day).any(row => row.is_break) }
+
 // The day on which a sprint ends, where the first is sprint 1.
-pub fn Team.end_of(self, number: Int) -> Int { (number - 1) * @sprint_days }
+pub fn Team.end_of(self, number: Int) -> Int {
+  var day = -1
+  for _ in 0..=(number - 1) * @sprint_days {
+    day += 1
+    while @is_break_day(day) { day += 1 }
+  }
+
+  day
+}
+
+fn Team.ends_in_freeze(self, number: Int) -> Bool {
+  @rows_on(@end_of(number)).any(row => not row.is_break)
+}
+
+// The team with just the calendar that it knew at the end of a sprint.
+fn Team.after_sprint(self, number: Int) -> Team {
+  Team { ..self, calendar: @calendar.filter(row => @announced(row) <= @end_of(number)) }
+}
+
+pub fn Team.calendar_file(self) -> Text {
+  var text = "kind,from,to,announced\n"
+  for row in @calendar {
+    kind = if row.is_break { "break" } else { "freeze" }
+    announced = row.notice.map(_ => @date(@announced(row))) else ""
+    text.add("{kind},{@date(@from(row))},{@date(@to(row))},{announced}\n")
+  }
+
+  text
+}
 
 pub fn Team.sprints_file(self) -> Text {
   var text = "ended,finished,added\n"
@@ -51,7 +106,8 @@ pub fn Team.sprints_file(self) -> Text {
 
 // The favorable and the possible futures, if they're drawn from the first `known` sprints.
 fn Team.odds(self, known: Int, items: Int, ahead: Int) -> (Int, Int) {
-  (count_by_listing(draws(@past)[..known], items, ahead), known.pow(ahead))
+  frozen = List.filled_by(ahead, i => i + 1).filter(number => @ends_in_freeze(known + number))
+  (count_by_listing(draws(@past)[..known], items, ahead, frozen), known.pow(ahead))
 }
 
 fn Team.promise(self, known: Int, items: Int, level: Hundredths) -> Int? {
@@ -86,9 +142,16 @@ fn Team.history_line(self) -> Text {
   "History: {counted(@past.size, "sprint")} of {counted(@sprint_days, "day")}, to {last_end}"
 }
 
+fn Team.calendar_lines(self) -> List<Text> {
+  if @calendar.is_empty() { return [] }
+  breaks = @calendar.count(row => row.is_break)
+  ["Calendar: {counted(breaks, "break")}, {counted(@calendar.size - breaks, "freeze")}"]
+}
+
 fn Team.heading(self) -> List<Text> {
   horizon_end = @date(@end_of(@past.size + @horizon))
-  [@history_line(), "Horizon: {counted(@horizon, "sprint")}, to {horizon_end}", ""]
+  lines: List<Text> = [@history_line(), "Horizon: {counted(@horizon, "sprint")}, to {horizon_end}"]
+  lines + @calendar_lines() + [""]
 }
 
 // Each milestone is its name and its number of items. The levels are in order.
@@ -116,7 +179,8 @@ pub fn Team.chances(self, milestones: [(Text, Int)], is_exact: Bool) -> List<Tex
   for ahead in 1..=Int(@horizon) {
     odds = milestones.map(milestone => @odds(@past.size, milestone.1, ahead))
     cells = if is_exact { odds.map(fraction) } else { odds.map(percent) }
-    lines.push("{ahead} {@date(@end_of(@past.size + ahead))} {cells.join(" ")}")
+    mark = if @ends_in_freeze(@past.size + ahead) { " freeze" } else { "" }
+    lines.push("{ahead} {@date(@end_of(@past.size + ahead))} {cells.join(" ")}{mark}")
   }
 
   lines
@@ -159,7 +223,9 @@ fn Team.replay_line(self, record: Record, levels: [Hundredths]) -> Text {
 
 fn Team.totals_line(self, records: [Record], level: Hundredths) -> Text {
   verdicts = records.map(record => {
-    @promise(record.known, record.items, level).map(ahead => @verdict(record, ahead)) else "none"
+    then = @after_sprint(record.known)
+    then.promise(record.known, record.items, level).map(ahead => then.verdict(record, ahead))
+      else "none"
   })
 
   totals = ["kept", "missed", "not due", "none"].map(kind => verdicts.count(each => each == kind))
@@ -172,16 +238,20 @@ pub fn Team.check(self, records: [Record], levels: [Hundredths]) -> List<Text> {
   var lines: List<Text> = [
     @history_line(),
     "Horizon: {counted(@horizon, "sprint")} from each forecast",
-    "",
-    "Milestone As of History Items Reached Error {levels.map(level_name).join(" ")}",
   ]
-  for record in records { lines.push(@replay_line(record, levels)) }
+  lines.append(@calendar_lines())
+  lines.push("")
+  lines.push("Milestone As of History Items Reached Error {levels.map(level_name).join(" ")}")
+  for record in records {
+    lines.push(@after_sprint(record.known).replay_line(record, levels))
+  }
+
   lines.push("")
   lines.push("Confidence Kept Missed Not due No promise Share kept")
   for level in levels { lines.push(@totals_line(records, level)) }
   lines.push("")
 
-  errors = records.filter_map(record => @error(record))
+  errors = records.filter_map(record => @after_sprint(record.known).error(record))
   if errors.is_empty() { return lines + ["Mean error: no outcome is known yet"] }
   mean = errors.sum() / F64(errors.size)
   lines + ["Mean error: {mean.to_fixed(2)} sprints, over {counted(errors.size, "forecast")}"]

@@ -1,4 +1,6 @@
 // The team's breaks, whose days belong to no sprint, and the freezes, when nothing may go live.
+part calendar_proofs
+
 import time { Date, epoch_day }
 import ./sheet { Invalid, Row }
 import ./spelling { name_key }
@@ -57,13 +59,21 @@ pub fn Calendar.work_days_between(self, start: Date, end: Date) -> Int {
   claim result == work_days(self, epoch_day(start), epoch_day(end))
 
   var passed = start, count = 0
-  for period in @periods {
+  for at, period in @periods {
+    invariant start <= passed and are_over(self, at, passed)
+    invariant count == work_days(self, epoch_day(start), min(epoch_day(passed), epoch_day(end)))
+
     if end < period.from { break }
     if period.kind is :freeze or period.to <= passed { continue }
+    proof if passed <= end {
+      into_next_break(self, at, start, passed, if end < period.to { end } else { period.to })
+    }
+
     count += max(time.days_between(passed, period.from) - 1, 0)
     passed = period.to
   }
 
+  proof stretch_outside_breaks(self, epoch_day(start), epoch_day(passed), epoch_day(end))
   count + max(time.days_between(passed, end), 0)
 }
 
@@ -75,15 +85,29 @@ pub fn Calendar.plus_work_days(self, start: Date, count: Int) -> Date? {
     if completes(self, start, count, date) { result == date }
   }
 
+  // It's the first day by which there are that many.
+  claim every date: Date {
+    (result is some(found) and found <= date)
+      == (count <= work_days(self, epoch_day(start), epoch_day(date)))
+  } by {
+    time.epoch_day_round_trip(date)
+  }
+
   var passed = start, left = count
-  for period in @periods {
+  for at, period in @periods {
+    invariant start <= passed and are_over(self, at, passed)
+    invariant left >= 1 and left == count - work_days(self, epoch_day(start), epoch_day(passed))
+
     if period.kind is :freeze or period.to <= passed { continue }
     before_break = max(time.days_between(passed, period.from) - 1, 0)
     if left <= before_break { break }
+    proof into_next_break(self, at, start, passed, period.to)
     left -= before_break
     passed = period.to
   }
 
+  proof stretch_outside_breaks(self, epoch_day(start), epoch_day(passed), epoch_day(passed) + left)
+  proof is_first_with_its_count(self, epoch_day(start), epoch_day(passed) + left)
   passed.plus_days(left)
 }
 

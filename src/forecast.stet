@@ -45,13 +45,31 @@ pub fn for_milestones(
 // Turns the chances that a milestone's work is done into the chances that it's reached. Work that's
 // done stays done while it waits, so a sprint that ends outside the freezes keeps its chance.
 fn wait_out_freezes(take chances: List<Chance>, history: History) -> List<Chance> {
+  claim result.size == (old chances).size and are_held(result, old chances, history, result.size)
+
   for i in 0..chances.size {
+    invariant chances.size == (old chances).size and are_held(chances, old chances, history, i)
+    invariant every later in i..chances.size { chances[later] == (old chances)[later] }
+
     if history.ends_in_freeze(i + 1) {
       chances[i] = if i == 0 { no_chance() } else { chances[i - 1] }
     }
   }
 
   chances
+}
+
+// True if each of the first `count` chances is the one that `work_done` has for the last unfrozen
+// sprint up to it.
+spec fn are_held(chances: [Chance], work_done: [Chance], history: History, count: Int) -> Bool {
+  count <= chances.size and count <= work_done.size and every i in 0..count {
+    sprints = last_unfrozen(history, i + 1)
+    if sprints == 0 {
+      chances[i].favorable.value() == 0 and chances[i].possible.value() == 1
+    } else {
+      chances[i] == work_done[sprints - 1]
+    }
+  }
 }
 
 fn no_chance() -> Chance { Chance { favorable: Nat.zero(), possible: Nat.from_u64(1) } }

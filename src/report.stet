@@ -116,7 +116,9 @@ fn chance_row(
   }
 
   var row: List<Text> = ["{ahead}", "{history.future_end(ahead)}"]
-  for outlook in forecasts {
+  for at, outlook in forecasts {
+    invariant every i in 0..at { ahead <= forecasts[i].chances.size }
+
     by_then = outlook.chances[ahead - 1]
     row.push(if as_fractions { by_then.fraction_text() } else { by_then.percent_text() })
   }

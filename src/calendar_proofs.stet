@@ -1,0 +1,78 @@
+// Why skipping a whole break at once counts the same days as going one day at a time.
+part of calendar
+
+proof fn stretch_outside_breaks(calendar: Calendar, start: Int, passed: Int, end: Int) {
+  require start <= passed
+  require every day in passed + 1..end + 1 { not is_inside(calendar, :break, day) }
+  claim if passed <= end {
+    work_days(calendar, start, end) == work_days(calendar, start, passed) + end - passed
+  }
+
+  decreases end - passed
+
+  if passed < end { stretch_outside_breaks(calendar, start, passed, end - 1) }
+}
+
+proof fn stretch_inside_breaks(calendar: Calendar, start: Int, passed: Int, end: Int) {
+  require passed <= end
+  require every day in passed + 1..end + 1 { is_inside(calendar, :break, day) }
+  claim work_days(calendar, start, end) == work_days(calendar, start, passed)
+  decreases end - passed
+
+  if passed < end { stretch_inside_breaks(calendar, start, passed, end - 1) }
+}
+
+// True if no break before the period `at` lasts beyond the day `passed`.
+spec fn are_over(calendar: Calendar, at: Int, passed: Date) -> Bool {
+  every i, period in calendar.periods {
+    if i < at and period.kind is :break { epoch_day(period.to) <= epoch_day(passed) }
+  }
+}
+
+// On the way from `passed` into the next break, only the days before that break count.
+proof fn into_next_break(calendar: Calendar, at: Int, start: Date, passed: Date, end: Date) {
+  require 0 <= at < calendar.periods.size, calendar.periods[at].kind is :break
+  require are_over(calendar, at, passed), start <= passed <= end
+  require calendar.periods[at].from <= end <= calendar.periods[at].to
+  claim work_days(calendar, epoch_day(start), epoch_day(end))
+    == work_days(calendar, epoch_day(start), epoch_day(passed))
+      + max(epoch_day(calendar.periods[at].from) - epoch_day(passed) - 1, 0)
+
+  eve = max(epoch_day(calendar.periods[at].from) - 1, epoch_day(passed))
+  stretch_outside_breaks(calendar, epoch_day(start), epoch_day(passed), eve)
+  stretch_inside_breaks(calendar, epoch_day(start), eve, epoch_day(end))
+}
+
+// The count never falls, and it rises on each work day.
+proof fn work_days_grow(calendar: Calendar, start: Int, earlier: Int, later: Int) {
+  claim if earlier <= later {
+    work_days(calendar, start, earlier) <= work_days(calendar, start, later)
+  }
+
+  claim if earlier < later and start < later and not is_inside(calendar, :break, later) {
+    work_days(calendar, start, earlier) < work_days(calendar, start, later)
+  }
+
+  decreases later - earlier
+
+  if earlier < later { work_days_grow(calendar, start, earlier, later - 1) }
+}
+
+// A work day is the first to reach its own count, and no other work day has that count.
+proof fn is_first_with_its_count(calendar: Calendar, start: Int, found: Int) {
+  require start < found, not is_inside(calendar, :break, found)
+  claim every day: Int {
+    (found <= day) == (work_days(calendar, start, found) <= work_days(calendar, start, day))
+  } by {
+    work_days_grow(calendar, start, found, day)
+    work_days_grow(calendar, start, day, found)
+  }
+
+  claim every day: Int {
+    if found < day and not is_inside(calendar, :break, day) {
+      work_days(calendar, start, found) < work_days(calendar, start, day)
+    }
+  } by {
+    work_days_grow(calendar, start, found, day)
+  }
+}

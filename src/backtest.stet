@@ -1,6 +1,6 @@
 // Makes each past forecast again, and compares it with what happened.
 import time { Date, epoch_day }
-import ./calendar { work_days }
+import ./calendar { Period, work_days }
 import ./chance { Confidence }
 import ./forecast { Forecast, FutureSprint, is_earliest, is_sure_by }
 import ./history { History, is_sprints_after }
@@ -68,6 +68,21 @@ pub proof fn promise_has_no_hindsight(
   claim if replay(history, past, horizon).judge(level) returns one
       and replay(other_history, other_past, horizon).judge(level) returns other {
     one?.date == other?.date
+  }
+}
+
+// No past promise is for a day inside a break or a freeze that had been announced.
+pub proof fn promise_avoids_known_periods(
+  history: History,
+  past: PastMilestone,
+  horizon: Horizon,
+  level: Confidence,
+  period: Period,
+) {
+  require history.sprints.any(sprint => sprint.ended == past.as_of)
+  require history.calendar.periods.has(period), period.announced <= past.as_of
+  claim if replay(history, past, horizon).judge(level) returns some(made) {
+    not (period.from <= made.date <= period.to)
   }
 }
 

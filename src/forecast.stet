@@ -98,6 +98,11 @@ pub fn Forecast.promise(self, level: Confidence) -> FutureSprint? {
       and every sprint in @history.sprints { sprint.ended < promised.date }
   }
 
+  // Nobody is promised a day on which the team is away, or nothing may go live.
+  claim if succeeds and result is some(promised) {
+    every period in @history.calendar.periods { not (period.from <= promised.date <= period.to) }
+  }
+
   claim if @history.future_end(@chances.size) succeeds { succeeds }
 
   @sprint(try promised_sprint(@chances, level))
@@ -155,4 +160,22 @@ pub spec fn is_true_of(future: FutureSprint, outlook: Forecast) -> Bool {
     and future.chance.favorable.value()
       == favorable_futures(history, outlook.milestone.items_left, future.ahead)
     and future.chance.possible.value() == possible_futures(history, future.ahead)
+}
+
+// Freezes can't make more work likelier.
+pub proof fn more_work_is_never_likelier(history: History, less: Int, more: Int, ahead: Int) {
+  require less <= more
+  claim favorable_futures(history, more, ahead) <= favorable_futures(history, less, ahead)
+
+  odds.more_work_is_never_likelier(draws_of(history), less, more, last_unfrozen(history, ahead))
+}
+
+// Nor can they make a sprint's chance lower than the one before.
+pub proof fn more_time_is_never_worse(history: History, left: Int, ahead: Int) {
+  require ahead >= 0
+  claim favorable_futures(history, left, ahead) * possible_futures(history, ahead + 1)
+    <= favorable_futures(history, left, ahead + 1) * possible_futures(history, ahead)
+
+  odds.chance_is_a_share(draws_of(history), left, ahead + 1)
+  odds.later_is_never_worse(draws_of(history), left, last_unfrozen(history, ahead), ahead + 1)
 }

@@ -39,6 +39,20 @@ pub proof fn more_time_is_never_worse(past: [Sprint], left: Int, ahead: Int) {
   }
 }
 
+// The same goes for any number of sprints more.
+pub proof fn later_is_never_worse(past: [Sprint], left: Int, sooner: Int, later: Int) {
+  require 0 <= sooner <= later
+  claim futures_reaching(past, left, sooner) * power(past.size, later)
+    <= futures_reaching(past, left, later) * power(past.size, sooner)
+  decreases later
+
+  if sooner < later {
+    later_is_never_worse(past, left, sooner, later - 1)
+    more_time_is_never_worse(past, left, later - 1)
+    chance_is_a_share(past, left, sooner)
+  }
+}
+
 pub proof fn chance_is_a_share(past: [Sprint], left: Int, ahead: Int) {
   claim 0 <= futures_reaching(past, left, ahead) <= power(past.size, ahead)
   decreases ahead

@@ -76,3 +76,24 @@ proof fn is_first_with_its_count(calendar: Calendar, start: Int, found: Int) {
     work_days_grow(calendar, start, found, day)
   }
 }
+
+// True if the two calendars put the same days inside breaks, and the same days inside freezes.
+pub spec fn cover_same_days(one: Calendar, other: Calendar) -> Bool {
+  every kind: Kind {
+    every day: Int { is_inside(one, kind, day) == is_inside(other, kind, day) }
+  }
+}
+
+pub proof fn same_periods_cover_same_days(one: Calendar, other: Calendar) {
+  require every period in one.periods { other.periods.has(period) }
+  require every period in other.periods { one.periods.has(period) }
+  claim cover_same_days(one, other)
+}
+
+pub proof fn same_days_count_alike(one: Calendar, other: Calendar, start: Int, end: Int) {
+  require cover_same_days(one, other)
+  claim work_days(one, start, end) == work_days(other, start, end)
+  decreases end - start
+
+  if start < end { same_days_count_alike(one, other, start, end - 1) }
+}

@@ -1,7 +1,8 @@
 // Puts the history and the backlog together.
 import big { Nat, power }
-import time { Date }
+import time { Date, epoch_day }
 import ./backlog { Milestone }
+import ./calendar
 import ./chance { Chance, Confidence }
 import ./history { History, is_frozen, is_sprints_after }
 import ./odds { Horizon, futures_reaching }
@@ -178,4 +179,37 @@ pub proof fn more_time_is_never_worse(history: History, left: Int, ahead: Int) {
 
   odds.chance_is_a_share(draws_of(history), left, ahead + 1)
   odds.later_is_never_worse(draws_of(history), left, last_unfrozen(history, ahead), ahead + 1)
+}
+
+// True if two histories differ only in how their calendars list the same days.
+pub spec fn are_alike(one: History, other: History) -> Bool {
+  one.sprints == other.sprints
+    and one.sprint_days == other.sprint_days
+    and calendar.cover_same_days(one.calendar, other.calendar)
+}
+
+pub proof fn alike_sprints_end_alike(one: History, other: History, start: Date, ahead: Int) {
+  require are_alike(one, other)
+  claim every date: Date {
+    is_sprints_after(date, start, ahead, one) == is_sprints_after(date, start, ahead, other)
+  } by {
+    calendar.same_days_count_alike(one.calendar, other.calendar, epoch_day(start), epoch_day(date))
+  }
+}
+
+proof fn alike_sprint_is_frozen(one: History, other: History, ahead: Int) {
+  require are_alike(one, other)
+  claim if is_frozen(one, ahead) { is_frozen(other, ahead) }
+
+  alike_sprints_end_alike(one, other, one.sprints[one.sprints.size - 1].ended, ahead)
+}
+
+pub proof fn alike_sprints_freeze_alike(one: History, other: History, ahead: Int) {
+  require are_alike(one, other)
+  claim last_unfrozen(one, ahead) == last_unfrozen(other, ahead)
+  decreases ahead
+
+  alike_sprint_is_frozen(one, other, ahead)
+  alike_sprint_is_frozen(other, one, ahead)
+  if ahead > 0 { alike_sprints_freeze_alike(one, other, ahead - 1) }
 }

@@ -101,6 +101,19 @@ test "a break that was announced later doesn't excuse a missed promise" {
   expect replayed.error() == 2.0
 }
 
+test "an open milestone is judged at every expected end that has passed, despite a later break" {
+  sprints = history.parse(
+    "ended,finished,added\n2026-01-01,1,0\n2026-01-03,0,0",
+    none,
+    calendar_of("break,2026-01-02,2026-01-02,"),
+  )
+
+  // Two sprints were expected by January 3, though only one was run.
+  expect replay(sprints, milestone(1, 1, none), 2).error() == 2.0
+  expect replay(sprints, milestone(1, 2, none), 2).judge(85)
+    == JudgedPromise { ahead: 2, date: january(3), verdict: :missed }
+}
+
 test "a sprint's length is known from the start, even if a later break is in the only gap" {
   sprints = history.parse(
     "ended,finished,added\n2026-01-01,1,0\n2026-01-29,1,0",

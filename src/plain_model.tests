@@ -189,17 +189,18 @@ pub fn Team.chances(self, milestones: [(Text, Int)], is_exact: Bool) -> List<Tex
 // A forecast that was made at the end of sprint `known`, and the day that it came true.
 pub data Record { name: Text, known: Int, items: Int, reached: Int? }
 
-fn Team.verdict(self, record: Record, ahead: Int) -> Text {
-  if record.known + ahead > @past.size { return "not due" }
+// `last_day` is when the last listed sprint really ended, which may be later than was expected.
+fn Team.verdict(self, record: Record, ahead: Int, last_day: Int) -> Text {
   promised = @end_of(record.known + ahead)
+  if promised > last_day { return "not due" }
   if record.reached is some(day) and day <= promised { "kept" } else { "missed" }
 }
 
-fn Team.error(self, record: Record) -> F64? {
+fn Team.error(self, record: Record, last_day: Int) -> F64? {
   var squares = List<F64>()
   for ahead in 1..=Int(@horizon) {
     is_done = record.reached is some(day) and day <= @end_of(record.known + ahead)
-    if not is_done and record.known + ahead > @past.size { continue }
+    if not is_done and @end_of(record.known + ahead) > last_day { continue }
     (favorable, possible) = @odds(record.known, record.items, ahead)
     outcome = if is_done { 1.0 } else { 0.0 }
     gap = outcome - F64(favorable) / F64(possible)
@@ -209,12 +210,12 @@ fn Team.error(self, record: Record) -> F64? {
   if squares.is_empty() { none } else { squares.sum() }
 }
 
-fn Team.replay_line(self, record: Record, levels: [Hundredths]) -> Text {
+fn Team.replay_line(self, record: Record, levels: [Hundredths], last_day: Int) -> Text {
   reached = record.reached.map(day => @date(day)) else "open"
-  error = @error(record)?.to_fixed(2) else "-"
+  error = @error(record, last_day)?.to_fixed(2) else "-"
   promises = levels.map(level => {
     ahead = @promise(record.known, record.items, level) else return "no promise"
-    "{@date(@end_of(record.known + ahead))} {@verdict(record, ahead)}"
+    "{@date(@end_of(record.known + ahead))} {@verdict(record, ahead, last_day)}"
   })
 
   as_of = @date(@end_of(record.known))
@@ -224,8 +225,8 @@ fn Team.replay_line(self, record: Record, levels: [Hundredths]) -> Text {
 fn Team.totals_line(self, records: [Record], level: Hundredths) -> Text {
   verdicts = records.map(record => {
     then = @after_sprint(record.known)
-    then.promise(record.known, record.items, level).map(ahead => then.verdict(record, ahead))
-      else "none"
+    ahead = then.promise(record.known, record.items, level) else return "none"
+    then.verdict(record, ahead, @end_of(@past.size))
   })
 
   totals = ["kept", "missed", "not due", "none"].map(kind => verdicts.count(each => each == kind))
@@ -242,8 +243,9 @@ pub fn Team.check(self, records: [Record], levels: [Hundredths]) -> List<Text> {
   lines.append(@calendar_lines())
   lines.push("")
   lines.push("Milestone As of History Items Reached Error {levels.map(level_name).join(" ")}")
+  last_day = @end_of(@past.size)
   for record in records {
-    lines.push(@after_sprint(record.known).replay_line(record, levels))
+    lines.push(@after_sprint(record.known).replay_line(record, levels, last_day))
   }
 
   lines.push("")
@@ -251,7 +253,7 @@ pub fn Team.check(self, records: [Record], levels: [Hundredths]) -> List<Text> {
   for level in levels { lines.push(@totals_line(records, level)) }
   lines.push("")
 
-  errors = records.filter_map(record => @after_sprint(record.known).error(record))
+  errors = records.filter_map(record => @after_sprint(record.known).error(record, last_day))
   if errors.is_empty() { return lines + ["Mean error: no outcome is known yet"] }
   mean = errors.sum() / F64(errors.size)
   lines + ["Mean error: {mean.to_fixed(2)} sprints, over {counted(errors.size, "forecast")}"]

@@ -38,3 +38,26 @@ expect_line 'Mean error: 0.00 sprints, over 350 forecasts'
 # This answer comes from a separate calculation, which carried each backlog size forward.
 "$PROGRAM" forecast mixed.csv backlog.csv --horizon 200 > out
 expect_line 'M39 2000 95% 182 2027-07-01 95.03%'
+
+# For 200 years, each month has a break from the 1st to the 10th, and a freeze from the 21st to the
+# 28th. So sprint 200 ends on 2027-10-27, and its milestone waits two more.
+awk 'BEGIN {
+  print "kind,from,to,announced"
+  for (year = 2226; year >= 2027; year--) {
+    for (month = 1; month <= 12; month++) {
+      printf("break,%d-%02d-01,%d-%02d-10,2026-01-01\n", year, month, year, month)
+      printf("freeze,%d-%02d-21,%d-%02d-28,2026-01-01\n", year, month, year, month)
+    }
+  }
+}' > calendar.csv
+
+"$PROGRAM" forecast steady.csv backlog.csv --horizon 202 --calendar calendar.csv > out
+expect_line 'M39 2000 95% 202 2027-10-29 100.00%'
+
+"$PROGRAM" chances steady.csv backlog.csv --horizon 202 --exact --calendar calendar.csv > out
+expect_line '18 2027-01-28 1/1 1/1 0/1'
+expect_line '19 2027-01-29 1/1 1/1 1/1 0/1'
+
+"$PROGRAM" check steady.csv past.csv --calendar calendar.csv > out
+expect_line 'Calendar: 2,400 breaks, 2,400 freezes'
+expect_line '95% 350 0 0 0 100.00%'

@@ -17,6 +17,7 @@ each.
 | Sprints | `ended,finished,added` | past sprint, oldest first: its last day, and how many items it finished and added |
 | Backlog | `item,milestone` | item still to do, in order. A milestone needs every item down to the last one that names it. Leave it blank on the others, if you like |
 | Past | `milestone,as_of,items_left,reached` | forecast to check: a sprint's last day, how many items the milestone needed **as counted then**, and the day it was reached |
+| Calendar (optional) | `kind,from,to,announced` | `break` or `freeze`, in any order: its first and last days, and the day that the team learned of it, or blank for its first day. They may overlap |
 
 List the past milestones that are still open too, with `reached` blank, or the score will flatter.
 When one is reached, fill in that day on all of its rows.
@@ -87,13 +88,52 @@ happened, added up over the horizon's sprints whose outcome is known. 0 is perfe
 that was certain but two sprints off scores 2. A reached milestone's error covers the whole horizon,
 and an open one's can still grow.
 
+## Breaks and freezes
+`--calendar FILE` gives any command the team's holidays and change freezes. This is
+examples/calendar.csv:
+
+    kind,from,to,announced
+    break,2027-02-06,2027-02-19,2026-11-02
+    freeze,2027-03-22,2027-04-11,2027-01-05
+
+The break moves sprint 3 and all later ones by two weeks. Sprints 5 and 6 then end in the freeze, so
+their promises move to sprint 7:
+
+    $ out/odds forecast examples/sprints.csv examples/backlog.csv --calendar examples/calendar.csv
+    History: 12 sprints of 14 days, to 2027-01-01
+    Horizon: 26 sprints, to 2028-01-14
+    Calendar: 1 break, 1 freeze
+
+    Milestone        Items  Confidence  Sprints  Date        Chance
+    Staff pilot          8         50%        2  2027-01-29  52.77%
+    Staff pilot          8         85%        4  2027-03-12  89.06%
+    Staff pilot          8         95%        7  2027-04-23  98.81%
+    Public launch       18         50%        7  2027-04-23  84.38%
+    Public launch       18         85%        8  2027-05-07  91.25%
+    Public launch       18         95%        9  2027-05-21  95.17%
+    (whole backlog)     24         50%        7  2027-04-23  59.62%
+    (whole backlog)     24         85%       10  2027-06-04  90.69%
+    (whole backlog)     24         95%       12  2027-07-02  96.93%
+
+A **break**'s days belong to no sprint, past or future. A sprint's length counts only the other
+days, weekends included. So a break has to cover whole weeks to keep sprints ending on their usual
+weekday. A holiday that doesn't move the sprint ends isn't a break, so leave it out.
+
+Work goes on in a **freeze**, but no milestone is reached at a sprint that ends inside one. It waits
+for the next sprint that ends outside every freeze, and items added meanwhile don't hold it up. In
+`chances`, a sprint that ends in a freeze is marked `freeze`, and has the chances of the sprint
+before, or 0 if it's the first.
+
+`forecast` and `chances` use every row. In `check`, each past forecast uses only the rows that were
+announced by its `as_of`, so a break that was announced later doesn't excuse a missed promise.
+
 ## Limits to know about
 - **List the sprints that have ended, up to the latest, and no planned ones.** Today's date plays no
   part, so neither mistake gets a warning. A stale history can promise a day that has passed, and
   leaves promises `not due`. Planned sprints are drawn like real ones, even if they're all zeros,
   and make promises due too soon.
-- **Sprint ends must be evenly spaced,** or the file is refused. For one that moved for a holiday,
-  enter the usual day, in `as_of` too.
+- **Sprint ends must be evenly spaced, not counting breaks,** and none may be inside a break, or the
+  file is refused. If a holiday moved just one end, enter the usual day, in `as_of` too.
 - **Added items go ahead of every open milestone,** and those added in its last sprint hold it up.
   If your team puts new work at the bottom, its early milestones' dates will be too late. The
   sample's Staff pilot takes 4 sprints at 85%, and would take 2.
@@ -111,21 +151,28 @@ Proved, for every input on which the command finishes:
 - **Items.** Given the backlog's rows, a milestone's count runs to the last item that names it. No
   named milestone is left out or listed twice, they come nearest first, and the last needs the whole
   backlog.
-- **History.** Each row is one sprint, with that row's date and both of its counts, and the sprints
-  are evenly spaced.
+- **Calendar.** Each row is one break or freeze, with that row's days, and there are no others.
+- **History.** Each row is one sprint, with that row's date and both of its counts. The sprints end
+  outside every break, and are evenly spaced by the days outside breaks.
 - **Chances.** Each is exactly the share of possible futures that reach the milestone by that
-  sprint, with a sprint's finished and added counts drawn together. More time never lowers a chance,
-  and more work never raises one. Its percentage is rounded down, by less than 0.01.
-- **Dates.** A future sprint ends that many sprint lengths after the last listed one. A date is
-  refused only if the calendar has no such day.
+  sprint, with a sprint's finished and added counts drawn together. With freezes, those are the
+  futures whose work is done by the latest sprint up to then that ends outside them. More time never
+  lowers a chance, and more work never raises one. Its percentage is rounded down, by less than
+  0.01.
+- **Dates.** A future sprint ends on the day that completes that many sprint lengths after the last
+  listed one, counting only the days outside breaks. It has no date only if that day is past the
+  year 9999.
 - **Promises.** The promised sprint is the earliest that reaches the level, and there's none just
-  when no sprint in the horizon does. A higher level never gets an earlier sprint.
+  when no sprint in the horizon does. A higher level never gets an earlier sprint. No promised date
+  is inside a break or a freeze that its forecast knew of.
 - **Rows.** `forecast` has one row for each milestone and level, whose sprint, date and chance are
-  all the promised sprint's. A row of `chances` has its own sprint's date and chances.
+  all the promised sprint's. A row of `chances` has its own sprint's date and chances, and is marked
+  `freeze` just when that date is inside one.
 - **No hindsight.** A past forecast draws on just the sprints that had ended by its day. Its promise
-  is the earliest sprint that reaches the level, dated from that day. Neither the later sprints'
-  counts nor the day that the milestone was reached can change it. A sprint's length is taken as
-  known, though for a forecast from the first sprint it may come from the second one's date.
+  is the earliest sprint that reaches the level, dated from that day. The later sprints' counts
+  can't change it, and nor can a calendar row that was announced later, or the day that the
+  milestone was reached. A sprint's length is taken as known, though for a forecast from the first
+  sprint it may come from the second one's date, and from the breaks between the two.
 - **Verdicts.** A promise is not due just when its date is after the last listed sprint, and kept
   just when it's due and the milestone was reached by its date. That date and verdict are what its
   cell shows. No row has a milestone open on the day that another says it was reached.
@@ -142,17 +189,20 @@ The proofs start at a file's cells, and stop at a table's cells. These are only 
 - That a valid file is accepted. The claims on the readers cover only the files that they accept.
 - Passing the options, the files' contents and the rows from one step to the next, and putting the
   levels in order.
+- Refusing a horizon that runs past the year 9999 before the work starts.
 - The *Error* score and its mean, the fractions of `--exact`, and how a level is written.
-- The headings, the other columns of `check`, the tables' layout, the exit codes and `--memory`.
+- The headings, the `Calendar:` line, the other columns of `check`, the tables' layout, the exit
+  codes and `--memory`.
 
-The tests compare all three reports, on generated files, with a slow model that lists every future
-and walks the calendar a day at a time. That the command never crashes isn't proved. Indexes and
-overflow are checked as it runs, and it's tested on damaged files.
+The tests compare all three reports, on generated files with and without breaks and freezes, with a
+slow model that lists every future and walks the calendar a day at a time. That the command never
+crashes isn't proved. Indexes and overflow are checked as it runs, and it's tested on damaged files.
 
 ## Size and exit codes
 With 260 sprints of up to 40 items and a backlog of 2,000, a forecast took under 0.1 s, or 2 s with
 a horizon of 260. `check` makes a forecast for each row, and 1,000 rows took 10 s, or 33 s with a
-horizon of 52.
+horizon of 52. A calendar adds little time. But each forecast in `check` keeps the rows that it knew,
+so those 1,000 used 19 MB with 100 calendar rows, and 785 MB with 10,000.
 
 A few huge counts cost little. But many unrelated huge counts, or a horizon of many thousands, can
 need any amount of time and memory. The command gives up at `--memory`, or at the limit that the

@@ -60,6 +60,7 @@ pub fn Calendar.work_days_between(self, start: Date, end: Date) -> Int {
 
   var passed = start, count = 0
   for at, period in @periods {
+    // `passed` is the last day of the breaks so far, so a day in two of them is skipped only once.
     invariant start <= passed and are_over(self, at, passed)
     invariant count == work_days(self, epoch_day(start), min(epoch_day(passed), epoch_day(end)))
 

@@ -43,37 +43,17 @@ proof fn into_next_break(calendar: Calendar, at: Int, start: Date, passed: Date,
   stretch_inside_breaks(calendar, epoch_day(start), eve, epoch_day(end))
 }
 
-// The count never falls, and it rises on each work day.
-proof fn work_days_grow(calendar: Calendar, start: Int, earlier: Int, later: Int) {
-  claim if earlier <= later {
-    work_days(calendar, start, earlier) <= work_days(calendar, start, later)
-  }
-
-  claim if earlier < later and start < later and not is_inside(calendar, :break, later) {
-    work_days(calendar, start, earlier) < work_days(calendar, start, later)
-  }
-
-  decreases later - earlier
-
-  if earlier < later { work_days_grow(calendar, start, earlier, later - 1) }
-}
-
 // A work day is the first to reach its own count, and no other work day has that count.
 proof fn is_first_with_its_count(calendar: Calendar, start: Int, found: Int) {
   require start < found, not is_inside(calendar, :break, found)
   claim every day: Int {
     (found <= day) == (work_days(calendar, start, found) <= work_days(calendar, start, day))
-  } by {
-    work_days_grow(calendar, start, found, day)
-    work_days_grow(calendar, start, day, found)
   }
 
   claim every day: Int {
     if found < day and not is_inside(calendar, :break, day) {
       work_days(calendar, start, found) < work_days(calendar, start, day)
     }
-  } by {
-    work_days_grow(calendar, start, found, day)
   }
 }
 

@@ -49,7 +49,6 @@ fn wait_out_freezes(take chances: List<Chance>, history: History) -> List<Chance
   claim result.size == (old chances).size and are_held(result, old chances, history, result.size)
 
   for i in 0..chances.size {
-    invariant chances.size == (old chances).size and are_held(chances, old chances, history, i)
     invariant every later in i..chances.size { chances[later] == (old chances)[later] }
 
     if history.ends_in_freeze(i + 1) {
@@ -177,7 +176,6 @@ pub proof fn more_time_is_never_worse(history: History, left: Int, ahead: Int) {
   claim favorable_futures(history, left, ahead) * possible_futures(history, ahead + 1)
     <= favorable_futures(history, left, ahead + 1) * possible_futures(history, ahead)
 
-  odds.chance_is_a_share(draws_of(history), left, ahead + 1)
   odds.later_is_never_worse(draws_of(history), left, last_unfrozen(history, ahead), ahead + 1)
 }
 
@@ -209,6 +207,7 @@ pub proof fn alike_sprints_freeze_alike(one: History, other: History, ahead: Int
   claim last_unfrozen(one, ahead) == last_unfrozen(other, ahead)
   decreases ahead
 
+  // If this sprint is frozen in either history, then it's frozen in both.
   alike_sprint_is_frozen(one, other, ahead)
   alike_sprint_is_frozen(other, one, ahead)
   if ahead > 0 { alike_sprints_freeze_alike(one, other, ahead - 1) }

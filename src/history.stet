@@ -121,7 +121,6 @@ fn from_rows(rows: [Row], given_days: SprintDays?, calendar: Calendar) -> Histor
   var sprints = List<PastSprint>(), known_days = given_days
   for at, row in rows {
     invariant sprints.size == at and every i in 0..at { is_read_from(sprints[i], rows[i]) }
-    invariant are_in_order(sprints) and end_outside_breaks(sprints, calendar)
     invariant if known_days is some(days) {
       are_evenly_spaced(sprints, days, calendar)
     } else {

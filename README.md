@@ -201,8 +201,8 @@ crashes isn't proved. Indexes and overflow are checked as it runs, and it's test
 ## Size and exit codes
 With 260 sprints of up to 40 items and a backlog of 2,000, a forecast took under 0.1 s, or 2 s with
 a horizon of 260. `check` makes a forecast for each row, and 1,000 rows took 10 s, or 33 s with a
-horizon of 52. A calendar adds little time. But each forecast in `check` keeps the rows that it knew,
-so those 1,000 used 19 MB with 100 calendar rows, and 785 MB with 10,000.
+horizon of 52. A calendar adds little time. But each forecast in `check` keeps the rows that it
+knew, so those 1,000 used 19 MB with 100 calendar rows, and 785 MB with 10,000.
 
 A few huge counts cost little. But many unrelated huge counts, or a horizon of many thousands, can
 need any amount of time and memory. The command gives up at `--memory`, or at the limit that the

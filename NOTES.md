@@ -1,12 +1,7 @@
 # Notes
 
 ## Open questions
-- **May a break that was announced later help to give a sprint's length?** It does today, and that
-  is the one exception to rule 13. It touches only a forecast from the first sprint's end, without
-  `--sprint-days`, when every gap between sprints holds such a break. Say that the only two sprints
-  ended 28 days apart. Listing a 14-day break between them makes them 14-day sprints, and so moves
-  that forecast's dates. The length was already taken to be known from the start, and using 28 days
-  would let the break excuse a missed promise. The other choice is to ask for `--sprint-days` there.
+None.
 
 ## Rules that must always hold
 1. The same files and options always give the same forecast.
@@ -23,9 +18,11 @@
 11. Whether a promise counts in *Share kept* never depends on whether or when its milestone was
     reached.
 12. No promised date is inside a break or a freeze that its forecast knew of.
-13. A calendar row announced after a past forecast's day never changes what that forecast promised.
+13. A calendar row announced after a past forecast's day never changes what that forecast promised,
+    except that a break may help to give a sprint's length, which a team knows from the start.
+14. With `--recent N`, no forecast draws from more than N sprints.
 
-Rules 2 and 4 hold with any calendar.
+Rules 2 and 4 hold with any calendar, and for whichever sprints are drawn from.
 
 ## Other rules
 - Added items go ahead of every open milestone, and those added in its last sprint hold it up. So a
@@ -61,7 +58,14 @@ Rules 2 and 4 hold with any calendar.
 - The `Calendar:` line counts all of the file's rows, even repeated ones. A calendar with no rows is
   refused, like any other file.
 - A sprint's length is taken to be known from the start, so a forecast can be checked from the first
-  sprint's end, though the length comes from the gap after it.
+  sprint's end, though the length comes from the gap after it, less any break there.
+- `--recent N` draws from the last N sprints, all equally likely, or from all if there are no more.
+  A break doesn't use one up. N is a whole number from 1 to 4,294,967,295.
+- By rule 5, a past forecast draws from the last N sprints that had ended by its `as_of`, and its
+  *History* counts those. Its `as_of` may be any listed sprint's end, however old.
+- With `--recent`, the whole sprints file is still checked, gives a sprint's length, and is what the
+  `History:` line describes. The `Drawn from:` line under it has N, or the number of sprints listed
+  if that's smaller. That goes for `check` too, even if every forecast there drew from fewer.
 - A count is a whole number up to 4,294,967,295. A horizon that runs past the year 9999 is refused.
   `check` counts it from each forecast's day with the breaks known then, and from the last listed
   sprint with none. So a break that no forecast knew of can't get the horizon refused.

@@ -2,10 +2,10 @@ import ./backlog { Milestone }
 import ./helpers { ShortHistory, calendar_of, chance_of, count_by_listing, day, draws }
 
 // The sprints last a day each, and the first ends on January 1.
-fn daily(results: [(u32, u32)]) -> History {
+fn daily(results: [(u32, u32)], recent: history.Recent? = none) -> History {
   var text = "ended,finished,added\n"
   for i, (finished, added) in results { text.add("{january(i + 1)},{finished},{added}\n") }
-  history.parse(text, 1)
+  history.parse(text, 1, recent: recent)
 }
 
 fn january(number: Int) -> Date { day("2026-01-{number.zero_pad(2)}") }
@@ -28,6 +28,19 @@ test "a replay draws from the sprints up to its day, and no others" (
   for ahead in 1..=3 {
     expect replayed.outlook.chances[ahead - 1]
       == chance_of(u64(count_by_listing(draws(earlier), 4, ahead)), u64(earlier.size.pow(ahead)))
+  }
+}
+
+test "a replay draws from the sprints that were recent on its day, and no others" (
+  older: ShortHistory,
+  recent: ShortHistory,
+  later: ShortHistory,
+) {
+  results = (older + recent + later).map(pair => (u32(pair.0), u32(pair.1)))
+  replayed = replay(daily(results, recent.size), milestone(older.size + recent.size, 4, none), 3)
+  for ahead in 1..=3 {
+    expect replayed.outlook.chances[ahead - 1]
+      == chance_of(u64(count_by_listing(draws(recent), 4, ahead)), u64(recent.size.pow(ahead)))
   }
 }
 

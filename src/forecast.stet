@@ -108,8 +108,10 @@ pub fn Forecast.promise(self, level: Confidence) -> FutureSprint? {
   @sprint(try promised_sprint(@chances, level))
 }
 
+// The counts of the last `recent` sprints, or of them all if there's no limit or they're within it.
 pub spec fn draws_of(history: History) -> [odds.Sprint] {
-  history.sprints.map(sprint => sprint.counts)
+  older = if history.recent is some(limit) { max(history.sprints.size - limit, 0) } else { 0 }
+  history.sprints[older..].map(sprint => sprint.counts)
 }
 
 // The latest of the next `ahead` sprints that ends outside every freeze, or 0 if none does.
@@ -123,7 +125,7 @@ pub spec fn last_unfrozen(history: History, ahead: Int) -> Int {
 // A milestone is reached within `ahead` sprints if its work is done by the last unfrozen one. So
 // these two count the futures of that length.
 pub spec fn possible_futures(history: History, ahead: Int) -> Int {
-  power(history.sprints.size, last_unfrozen(history, ahead))
+  power(draws_of(history).size, last_unfrozen(history, ahead))
 }
 
 pub spec fn favorable_futures(history: History, left: Int, ahead: Int) -> Int {

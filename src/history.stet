@@ -6,13 +6,18 @@ import ./sheet { Invalid, Row }
 
 pub type SprintDays = u32 where it >= 1, "must be at least 1"
 
+// How many of the latest sprints to draw from.
+pub type Recent = Int where 1 <= it <= 4_294_967_295
+
 pub data PastSprint { ended: Date, counts: Sprint }
 
-// The oldest sprint is first.
+// The oldest sprint is first. `recent` limits only the draws, so the older sprints are kept: a past
+// forecast may need them.
 pub type History {
   pub readonly sprints: List<PastSprint>,
   pub readonly sprint_days: SprintDays,
   pub readonly calendar: Calendar,
+  pub readonly recent: Recent?,
 } where sprints.size > 0
   claim are_in_order(@sprints)
   claim end_outside_breaks(@sprints, @calendar)
@@ -37,7 +42,9 @@ pub spec fn are_evenly_spaced(sprints: [PastSprint], days: Int, calendar: Calend
 pub data BeyondCalendar {}
 
 // What a future sprint is drawn from.
-pub fn History.draws(self) -> List<Sprint> { @sprints.map(sprint => sprint.counts) }
+pub fn History.draws(self) -> List<Sprint> {
+  @sprints.last_items(@recent else @sprints.size).map(sprint => sprint.counts)
+}
 
 pub fn History.last_end(self) -> Date {
   claim any sprint in @sprints { sprint.ended == result }
@@ -57,7 +64,7 @@ pub fn History.as_of(self, day: Date) -> History? {
 
   sprints = @sprints[..@sprints.partition_point(sprint => sprint.ended <= day)]
   if sprints.is_empty() { return none }
-  History { sprints, sprint_days: @sprint_days, calendar: @calendar.as_of(day) }
+  History { sprints, sprint_days: @sprint_days, calendar: @calendar.as_of(day), recent: @recent }
 }
 
 // True if `date` completes `ahead` of the history's sprints after the day `start`.
@@ -104,11 +111,16 @@ pub fn History.ends_in_freeze(self, ahead: Int) -> Bool {
 
 // A sprint is as long as the gap between the first two, unless `given_days` says. Every gap has to
 // be that long, since a row that's missing or repeated would skew the draws. Breaks don't count.
-pub fn parse(text: Str, given_days: SprintDays?, calendar: Calendar = Calendar.empty()) -> History {
-  from_rows(sheet.rows(text, ["ended", "finished", "added"]), given_days, calendar)
+pub fn parse(
+  text: Str,
+  given_days: SprintDays?,
+  calendar: Calendar = Calendar.empty(),
+  recent: Recent? = none,
+) -> History {
+  from_rows(sheet.rows(text, ["ended", "finished", "added"]), given_days, calendar, recent)
 }
 
-fn from_rows(rows: [Row], given_days: SprintDays?, calendar: Calendar) -> History {
+fn from_rows(rows: [Row], given_days: SprintDays?, calendar: Calendar, recent: Recent?) -> History {
   // Each row is one sprint, which keeps that row's date and both of its counts.
   claim if succeeds {
     result.sprints.size == rows.size
@@ -151,7 +163,7 @@ fn from_rows(rows: [Row], given_days: SprintDays?, calendar: Calendar) -> Histor
 
   sprint_days = known_days
     else fail Invalid { message: "there's only one sprint, so give its length with --sprint-days" }
-  History { sprints, sprint_days, calendar }
+  History { sprints, sprint_days, calendar, recent }
 }
 
 spec fn is_read_from(sprint: PastSprint, row: Row) -> Bool {

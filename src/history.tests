@@ -83,3 +83,31 @@ test "no sprint may end inside a break, even the first" {
   expect problem("{header}2026-12-06,3,1\n{ended},3,1", 14, calendar_of(holidays))
     == "line 3: this sprint ends inside a break"
 }
+
+const three_sprints = "{header}2026-11-27,9,0\n2026-12-11,3,1\n2026-12-25,2,4"
+
+test "only the recent sprints are drawn from, or all if there are no more" {
+  expect parse(three_sprints, none, recent: 1).draws() == [sprint(2, 4)]
+  expect parse(three_sprints, none, recent: 2).draws() == [sprint(3, 1), sprint(2, 4)]
+  expect parse(three_sprints, none, recent: each(3, 4, 4_294_967_295)).draws()
+    == [sprint(9, 0), sprint(3, 1), sprint(2, 4)]
+}
+
+test "the history as of a day draws from the sprints that were recent then" {
+  history = parse(three_sprints, none, recent: 2)
+  expect history.as_of(day("2026-11-27"))?.draws() == [sprint(9, 0)]
+  expect history.as_of(day("2026-12-11"))?.draws() == [sprint(9, 0), sprint(3, 1)]
+  expect history.as_of(day("2026-12-25"))?.draws() == [sprint(3, 1), sprint(2, 4)]
+}
+
+test "a break doesn't use up a recent sprint" {
+  text = "{header}2026-11-27,9,0\n2026-12-11,3,1\n2027-01-08,2,4"
+  expect parse(text, none, calendar_of(holidays), recent: 2).draws() == [sprint(3, 1), sprint(2, 4)]
+}
+
+test "the older sprints still give the length, and still have to be evenly spaced" {
+  expect parse(three_sprints, none, recent: 1).sprint_days == 14
+  expect parse("{three_sprints}\n2027-01-01,1,0\n2027-01-08,1,0", none, recent: 1) fails Invalid {
+    message: "line 5: this is a 7-day sprint, but 14-day sprints were expected",
+  }
+}

@@ -8,7 +8,7 @@ import ./backtest
 import ./calendar { Calendar }
 import ./chance { Confidence }
 import ./forecast
-import ./history { BeyondCalendar, History, SprintDays }
+import ./history { BeyondCalendar, History, Recent, SprintDays }
 import ./odds { Horizon }
 import ./past_milestones { PastMilestone }
 import ./report
@@ -24,6 +24,7 @@ import ./sheet { Invalid }
 data Options {
   horizon: Horizon = 26,     // how many sprints to look ahead
   sprint_days: SprintDays?,  // a sprint's length, needed if there's only one in SPRINTS
+  recent: Recent?,           // draw from only the last N sprints
   calendar: cli.File?,       // the breaks and freezes to forecast around
   memory: Megabytes = 1024,  // about how many megabytes the work may use
   command: Command,
@@ -61,7 +62,7 @@ fn load_history(file: cli.File, options: Options) -> History {
     Calendar.empty()
   }
 
-  past = load(file, text => history.parse(text, options.sprint_days, listed))
+  past = load(file, text => history.parse(text, options.sprint_days, listed, options.recent))
 
   // A horizon with no date is refused before the long work. In `check`, a break counts only against
   // the forecasts that knew of it, which is left to `load_past`.

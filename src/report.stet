@@ -136,6 +136,7 @@ pub fn scorecard(
 ) -> Text {
   sections: List<Text> = [
     history_line(history)
+      + drawn_line(history)
       + "Horizon: {sprints_text(horizon)} from each forecast\n"
       + calendar_line(history.calendar),
     replay_table(replays, levels),
@@ -167,7 +168,7 @@ fn replay_row(replay: Replay, levels: [Confidence]) -> List<Text> {
   facts: List<Text> = [
     past.milestone.name,
     "{past.as_of}",
-    "{replay.outlook.history.sprints.size}",
+    "{replay.outlook.history.draws().size}",
     "{past.milestone.items_left}",
     past.reached.map(day => "{day}") else "open",
     replay.error()?.to_fixed(2) else "-",
@@ -214,12 +215,21 @@ fn mean_error_line(errors: [F64]) -> Text {
 
 fn heading(history: History, horizon: Horizon) -> Text {
   horizon_line = "Horizon: {sprints_text(horizon)}, to {history.future_end(horizon)}\n"
-  history_line(history) + horizon_line + calendar_line(history.calendar) + "\n"
+  history_line(history)
+    + drawn_line(history)
+    + horizon_line
+    + calendar_line(history.calendar)
+    + "\n"
 }
 
 fn history_line(history: History) -> Text {
   days = Int(history.sprint_days).with_noun("day", "days")
   "History: {sprints_text(history.sprints.size)} of {days}, to {history.last_end()}\n"
+}
+
+fn drawn_line(history: History) -> Text {
+  if history.recent is none { return "" }
+  "Drawn from: the last {sprints_text(history.draws().size)}\n"
 }
 
 // A calendar's file has at least one row, so there's a line just when one was given.

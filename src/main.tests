@@ -971,6 +971,7 @@ fn words_printed(team: Team, command: Str, levels: [Hundredths]) -> List<Text> {
   write_file("sprints", team.sprints_file())
   var line = "{command} --horizon {team.horizon}"
   if team.past.size == 1 { line.add(" --sprint-days {team.sprint_days}") }
+  if team.recent is some(most) { line.add(" --recent {most}") }
   for level in levels { line.add(" -c {two_places(level)}") }
   if not team.calendar.is_empty() {
     write_file("calendar", team.calendar_file())
@@ -983,6 +984,8 @@ fn words_printed(team: Team, command: Str, levels: [Hundredths]) -> List<Text> {
 }
 
 fn with_and_without_calendar(team: Team) -> Team { each(team, Team { ..team, calendar: [] }) }
+
+fn with_and_without_recent(team: Team) -> Team { each(team, Team { ..team, recent: none }) }
 
 type ChosenLevels = List<Hundredths> where 1 <= it.size <= 3
 type Stages = List<ItemCount> where 1 <= it.size <= 3
@@ -998,7 +1001,7 @@ test "forecast and chances print what the plain model does" (
   stages: Stages,
   levels: ChosenLevels,
 ) with scenarios {
-  team = with_and_without_calendar(drawn)
+  team = with_and_without_recent(with_and_without_calendar(drawn))
   var items = "item,milestone\n", milestones = List<(Text, Int)>()
   for i, count in stages {
     items.add("a,\n".repeat(count - 1) + "a,M{i}\n")
@@ -1022,7 +1025,7 @@ type PastRows = List<PastRow> where 1 <= it.size <= 6
 
 test "check prints what the plain model does" (drawn: Team, rows: PastRows, levels: ChosenLevels)
     with scenarios {
-  team = with_and_without_calendar(drawn)
+  team = with_and_without_recent(with_and_without_calendar(drawn))
   var text = "{past_header}", records = List<Record>()
   for i, row in rows {
     known = 1 + Int(row.sprint) % team.past.size

@@ -1,6 +1,7 @@
 // A slow version of all three reports, written from README.md. It lists every future, and walks
 // the calendar a day at a time. It returns lines of words, and leaves out the tables' padding.
 import ./helpers { ShortHistory, ShortHorizon, count_by_listing, draws }
+import ./odds { Sprint }
 
 // These are shortly before a new year, a leap day, and a century that has none.
 pub table FirstEnd | year: Int | month: Int | day: Int {
@@ -22,6 +23,9 @@ pub data Span { sprints: FewSprints, days: FewDays }
 pub data CalendarRow { is_break: Bool, start: Span, length: Span, notice: Span? }
 pub type CalendarRows = List<CalendarRow> where it.size <= 5
 
+// This may be below, at or above the number of sprints in a short history.
+pub type Window = Int where 1 <= it <= 5
+
 // Days are counted from `first_end`, which is day 0. A break there delays the first sprint's end.
 pub data Team {
   past: ShortHistory,
@@ -29,6 +33,7 @@ pub data Team {
   sprint_days: SprintLength,
   horizon: ShortHorizon,
   calendar: CalendarRows,
+  recent: Window?,
 }
 
 pub fn Team.date(self, days: Int) -> Text {
@@ -104,10 +109,19 @@ pub fn Team.sprints_file(self) -> Text {
   text
 }
 
-// The favorable and the possible futures, if they're drawn from the first `known` sprints.
+// The sprints to draw from once the first `known` have ended. The oldest go until few enough
+// remain.
+fn Team.drawn_from(self, known: Int) -> List<Sprint> {
+  var sprints = copy draws(@past)[..known]
+  while @recent is some(most) and sprints.size > most { _ = sprints.remove(0) }
+  sprints
+}
+
+// The favorable and the possible futures, as they were once the first `known` sprints had ended.
 fn Team.odds(self, known: Int, items: Int, ahead: Int) -> (Int, Int) {
   frozen = List.filled_by(ahead, i => i + 1).filter(number => @ends_in_freeze(known + number))
-  (count_by_listing(draws(@past)[..known], items, ahead, frozen), known.pow(ahead))
+  sprints = @drawn_from(known)
+  (count_by_listing(sprints, items, ahead, frozen), sprints.size.pow(ahead))
 }
 
 fn Team.promise(self, known: Int, items: Int, level: Hundredths) -> Int? {
@@ -142,6 +156,11 @@ fn Team.history_line(self) -> Text {
   "History: {counted(@past.size, "sprint")} of {counted(@sprint_days, "day")}, to {last_end}"
 }
 
+fn Team.drawn_lines(self) -> List<Text> {
+  most = @recent else return []
+  ["Drawn from: the last {counted(min(most, @past.size), "sprint")}"]
+}
+
 fn Team.calendar_lines(self) -> List<Text> {
   if @calendar.is_empty() { return [] }
   breaks = @calendar.count(row => row.is_break)
@@ -150,7 +169,9 @@ fn Team.calendar_lines(self) -> List<Text> {
 
 fn Team.heading(self) -> List<Text> {
   horizon_end = @date(@end_of(@past.size + @horizon))
-  lines: List<Text> = [@history_line(), "Horizon: {counted(@horizon, "sprint")}, to {horizon_end}"]
+  var lines: List<Text> = [@history_line()]
+  lines.append(@drawn_lines())
+  lines.push("Horizon: {counted(@horizon, "sprint")}, to {horizon_end}")
   lines + @calendar_lines() + [""]
 }
 
@@ -219,7 +240,8 @@ fn Team.replay_line(self, record: Record, levels: [Hundredths], last_day: Int) -
   })
 
   as_of = @date(@end_of(record.known))
-  "{record.name} {as_of} {record.known} {record.items} {reached} {error} {promises.join(" ")}"
+  drawn = @drawn_from(record.known).size
+  "{record.name} {as_of} {drawn} {record.items} {reached} {error} {promises.join(" ")}"
 }
 
 fn Team.totals_line(self, records: [Record], level: Hundredths) -> Text {
@@ -236,10 +258,9 @@ fn Team.totals_line(self, records: [Record], level: Hundredths) -> Text {
 }
 
 pub fn Team.check(self, records: [Record], levels: [Hundredths]) -> List<Text> {
-  var lines: List<Text> = [
-    @history_line(),
-    "Horizon: {counted(@horizon, "sprint")} from each forecast",
-  ]
+  var lines: List<Text> = [@history_line()]
+  lines.append(@drawn_lines())
+  lines.push("Horizon: {counted(@horizon, "sprint")} from each forecast")
   lines.append(@calendar_lines())
   lines.push("")
   lines.push("Milestone As of History Items Reached Error {levels.map(level_name).join(" ")}")

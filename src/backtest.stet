@@ -41,6 +41,7 @@ pub fn replay(history: History, past: PastMilestone, horizon: Horizon) -> Replay
   claim result.outlook.history.sprints
     == history.sprints.filter(sprint => sprint.ended <= past.as_of)
   claim result.outlook.history.sprint_days == history.sprint_days
+  claim result.outlook.history.recent == history.recent
   claim every sprint in result.outlook.history.sprints { sprint.ended <= past.as_of }
 
   // Nor has any break or freeze that was announced later.
@@ -81,6 +82,7 @@ pub proof fn promise_ignores_later_periods(
 ) {
   require history.sprints.any(sprint => sprint.ended == past.as_of)
   require other_history.sprints == history.sprints, other_history.sprint_days == history.sprint_days
+  require other_history.recent == history.recent
   require every period: Period {
     if period.announced <= past.as_of {
       history.calendar.periods.has(period) == other_history.calendar.periods.has(period)

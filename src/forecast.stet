@@ -185,6 +185,7 @@ pub proof fn more_time_is_never_worse(history: History, left: Int, ahead: Int) {
 pub spec fn are_alike(one: History, other: History) -> Bool {
   one.sprints == other.sprints
     and one.sprint_days == other.sprint_days
+    and one.recent == other.recent
     and calendar.cover_same_days(one.calendar, other.calendar)
 }
 

@@ -43,6 +43,9 @@ pub data BeyondCalendar {}
 
 // What a future sprint is drawn from.
 pub fn History.draws(self) -> List<Sprint> {
+  claim result.size
+    == if @recent is some(limit) { min(limit, @sprints.size) } else { @sprints.size }
+
   @sprints.last_items(@recent else @sprints.size).map(sprint => sprint.counts)
 }
 
@@ -59,6 +62,7 @@ pub fn History.as_of(self, day: Date) -> History? {
   claim if result is some(known) {
     known.sprints == @sprints.filter(sprint => sprint.ended <= day)
       and known.sprint_days == @sprint_days
+      and known.recent == @recent
       and known.calendar.periods == @calendar.periods.filter(period => period.announced <= day)
   }
 
@@ -128,7 +132,7 @@ fn from_rows(rows: [Row], given_days: SprintDays?, calendar: Calendar, recent: R
   }
 
   claim if succeeds and given_days is some(days) { result.sprint_days == days }
-  claim if succeeds { result.calendar == calendar }
+  claim if succeeds { result.calendar == calendar and result.recent == recent }
 
   var sprints = List<PastSprint>(), known_days = given_days
   for at, row in rows {

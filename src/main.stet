@@ -56,6 +56,8 @@ fn load<T: Owned>(file: cli.File, parse: fn(Str) -> T fails Invalid) -> T {
 }
 
 fn load_history(file: cli.File, options: Options) -> History {
+  claim if succeeds { result.recent == options.recent }
+
   listed = if options.calendar is some(named) {
     load(named, calendar.parse)
   } else {
@@ -82,6 +84,11 @@ fn run(options: Options) -> Text {
   claim never uses Clock
   claim never uses Random
   claim never uses Env
+
+  // With --recent N, no forecast draws from more than N sprints.
+  claim before odds.chances(drawn, _, _) {
+    if options.recent is some(limit) { drawn.size <= limit }
+  }
 
   match options.command {
     :forecast(sprints_file, backlog_file, levels) => {

@@ -2,7 +2,7 @@
 import time { Date, epoch_day }
 import ./calendar { Period, work_days }
 import ./chance { Confidence }
-import ./forecast { Forecast, FutureSprint, is_earliest, is_sure_by }
+import ./forecast { Forecast, FutureSprint, draws_of, is_earliest, is_sure_by }
 import ./history { History, is_sprints_after }
 import ./odds { Horizon }
 import ./past_milestones { PastMilestone }
@@ -105,6 +105,7 @@ pub proof fn promise_ignores_later_periods(
 
 proof fn alike_replays_promise_alike(one: Replay, other: Replay, level: Confidence) {
   require forecast.are_alike(one.outlook.history, other.outlook.history)
+  require draws_of(one.outlook.history) == draws_of(other.outlook.history)
   require one.past == other.past, one.outlook.chances.size == other.outlook.chances.size
   claim if one.judge(level) returns made and other.judge(level) returns other_made {
     made?.date == other_made?.date

@@ -4,7 +4,7 @@ import time { Date, epoch_day }
 import ./backlog { Milestone }
 import ./calendar
 import ./chance { Chance, Confidence }
-import ./history { History, is_frozen, is_sprints_after }
+import ./history { History, Recent, is_frozen, is_sprints_after }
 import ./odds { Horizon, futures_reaching }
 import ./promise { promised_sprint }
 
@@ -181,11 +181,28 @@ pub proof fn more_time_is_never_worse(history: History, left: Int, ahead: Int) {
   odds.later_is_never_worse(draws_of(history), left, last_unfrozen(history, ahead), ahead + 1)
 }
 
-// True if two histories differ only in how their calendars list the same days.
+// However fast the team once was, a sprint from before the recent ones changes no chance.
+pub proof fn older_sprints_have_no_say(
+  one: History,
+  other: History,
+  limit: Recent,
+  left: Int,
+  ahead: Int,
+) {
+  require one.recent == limit, other.recent == limit
+  require one.sprints.last_items(limit) == other.sprints.last_items(limit)
+  require one.sprint_days == other.sprint_days, one.calendar == other.calendar
+  claim favorable_futures(one, left, ahead) == favorable_futures(other, left, ahead)
+  claim possible_futures(one, ahead) == possible_futures(other, ahead)
+
+  alike_sprints_freeze_alike(one, other, ahead)
+}
+
+// True if two histories go on from the same day with sprints of the same length, and their
+// calendars differ only in how they list the same days.
 pub spec fn are_alike(one: History, other: History) -> Bool {
-  one.sprints == other.sprints
+  one.sprints[one.sprints.size - 1].ended == other.sprints[other.sprints.size - 1].ended
     and one.sprint_days == other.sprint_days
-    and one.recent == other.recent
     and calendar.cover_same_days(one.calendar, other.calendar)
 }
 
@@ -202,7 +219,15 @@ proof fn alike_sprint_is_frozen(one: History, other: History, ahead: Int) {
   require are_alike(one, other)
   claim if is_frozen(one, ahead) { is_frozen(other, ahead) }
 
-  alike_sprints_end_alike(one, other, one.sprints[one.sprints.size - 1].ended, ahead)
+  last_end = one.sprints[one.sprints.size - 1].ended
+  alike_sprints_end_alike(one, other, last_end, ahead)
+  prove every date: Date {
+    if is_sprints_after(date, last_end, ahead, one)
+        and calendar.is_inside(one.calendar, :freeze, epoch_day(date)) {
+      is_sprints_after(date, last_end, ahead, other)
+        and calendar.is_inside(other.calendar, :freeze, epoch_day(date))
+    }
+  }
 }
 
 pub proof fn alike_sprints_freeze_alike(one: History, other: History, ahead: Int) {

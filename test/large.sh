@@ -39,6 +39,19 @@ expect_line 'Mean error: 0.00 sprints, over 350 forecasts'
 "$PROGRAM" forecast mixed.csv backlog.csv --horizon 200 > out
 expect_line 'M39 2000 95% 182 2027-07-01 95.03%'
 
+# The last two sprints of mixed.csv gain 33 items each, and so clear 2,000 in 61 sprints.
+"$PROGRAM" forecast mixed.csv backlog.csv --horizon 200 --recent 2 > out
+expect_line 'M39 2000 95% 61 2027-03-02 100.00%'
+
+"$PROGRAM" chances steady.csv backlog.csv --horizon 200 --exact --recent 4294967295 > out
+expect_line 'Drawn from: the last 365 sprints'
+expect_line '10 2027-01-10 1/1 1/1 0/1'
+
+"$PROGRAM" check steady.csv past.csv --recent 300 > out
+expect_line 'M314 2026-10-26 299 150'
+expect_line 'M365 2026-12-16 300 150'
+expect_line '95% 350 0 0 0 100.00%'
+
 # For 200 years, each month has a break from the 1st to the 10th, and a freeze from the 21st to the
 # 28th. So sprint 200 ends on 2027-10-27, and its milestone waits two more.
 awk 'BEGIN {

@@ -42,6 +42,7 @@ Each date ends the earliest sprint that reaches the level. If none does, the row
 
 - `-c 70 -c 99.5` chooses other confidence levels, here and in `check`.
 - `--horizon 52` looks that many sprints ahead, in any command.
+- `--recent 6` draws from only the last 6 sprints, in any command. See "Recent sprints only".
 - `--sprint-days 14` gives a sprint's length, which is only needed if the history has one sprint.
 - `--memory 4096` lets the work use about that many megabytes, in place of 1,024.
 
@@ -88,6 +89,28 @@ happened, added up over the horizon's sprints whose outcome is known. 0 is perfe
 that was certain but two sprints off scores 2. A reached milestone's error covers the whole horizon,
 and an open one's can still grow.
 
+## Recent sprints only
+When a team shrinks or changes its work, its old sprints no longer say how fast it goes.
+`--recent N` has any command draw from only the last N sprints, or from all if there are no more:
+
+    $ out/odds forecast examples/sprints.csv examples/backlog.csv --recent 6 -c 85
+    History: 12 sprints of 14 days, to 2027-01-01
+    Drawn from: the last 6 sprints
+    Horizon: 26 sprints, to 2027-12-31
+
+    Milestone        Items  Confidence  Sprints  Date        Chance
+    Staff pilot          8         85%        4  2027-02-26  90.89%
+    Public launch       18         85%        7  2027-04-09  85.72%
+    (whole backlog)     24         85%        9  2027-05-07  85.49%
+
+**A forecast from very few sprints looks surer than it is,** since it allows for no sprint that's
+worse than those few. With `--recent 1`, every chance is 0% or 100%. The sample's Public launch then
+looks certain in 3 sprints, where all 12 need 9 to reach 95%.
+
+N counts sprints, so a break doesn't use one up. The whole file is still checked, and still gives a
+sprint's length. In `check`, each past forecast draws from the last N sprints that had ended by its
+own day, and *History* counts those.
+
 ## Breaks and freezes
 `--calendar FILE` gives any command the team's holidays and change freezes. This is
 examples/calendar.csv:
@@ -125,7 +148,8 @@ for the next sprint that ends outside every freeze, and items added meanwhile do
 before, or 0 if it's the first.
 
 `forecast` and `chances` use every row. In `check`, each past forecast uses only the rows that were
-announced by its `as_of`, so a break that was announced later doesn't excuse a missed promise.
+announced by its `as_of`, so a break that was announced later doesn't excuse a missed promise. But
+a team knows how long its sprints are, so such a break may still help to give that length.
 
 ## Limits to know about
 - **List the sprints that have ended, up to the latest, and no planned ones.** Today's date plays no
@@ -154,6 +178,9 @@ Proved, for every input on which the command finishes:
 - **Calendar.** Each row is one break or freeze, with that row's days, and there are no others.
 - **History.** Each row is one sprint, with that row's date and both of its counts. The sprints end
   outside every break, and are evenly spaced by the days outside breaks.
+- **Recent sprints.** With `--recent N`, no forecast in any command draws from more than N sprints.
+  They're the last N of its history, or all if there are no more, and the older ones' counts can't
+  change a chance. What follows holds for the sprints drawn from.
 - **Chances.** Each is exactly the share of possible futures that reach the milestone by that
   sprint, with a sprint's finished and added counts drawn together. With freezes, those are the
   futures whose work is done by the latest sprint up to then that ends outside them. More time never
@@ -168,11 +195,11 @@ Proved, for every input on which the command finishes:
 - **Rows.** `forecast` has one row for each milestone and level, whose sprint, date and chance are
   all the promised sprint's. A row of `chances` has its own sprint's date and chances, and is marked
   `freeze` just when that date is inside one.
-- **No hindsight.** A past forecast draws on just the sprints that had ended by its day. Its promise
-  is the earliest sprint that reaches the level, dated from that day. The later sprints' counts
-  can't change it, and nor can a calendar row that was announced later, or the day that the
-  milestone was reached. A sprint's length is taken as known, though for a forecast from the first
-  sprint it may come from the second one's date, and from the breaks between the two.
+- **No hindsight.** A past forecast draws on just the sprints that had ended by its day, or the last
+  N of those. Its promise is the earliest sprint that reaches the level, dated from that day. The
+  later sprints' counts can't change it, and nor can a calendar row that was announced later, or the
+  day that the milestone was reached. A sprint's length is taken as known, though for a forecast
+  from the first sprint it may come from the second one's date, and from the breaks between the two.
 - **Verdicts.** A promise is not due just when its date is after the last listed sprint, and kept
   just when it's due and the milestone was reached by its date. That date and verdict are what its
   cell shows. No row has a milestone open on the day that another says it was reached.
@@ -191,12 +218,13 @@ The proofs start at a file's cells, and stop at a table's cells. These are only 
   levels in order.
 - Refusing a horizon that runs past the year 9999 before the work starts.
 - The *Error* score and its mean, the fractions of `--exact`, and how a level is written.
-- The headings, the `Calendar:` line, the other columns of `check`, the tables' layout, the exit
-  codes and `--memory`.
+- The headings, the `Drawn from:` and `Calendar:` lines, the other columns of `check`, the tables'
+  layout, the exit codes and `--memory`.
 
-The tests compare all three reports, on generated files with and without breaks and freezes, with a
-slow model that lists every future and walks the calendar a day at a time. That the command never
-crashes isn't proved. Indexes and overflow are checked as it runs, and it's tested on damaged files.
+The tests compare all three reports, on generated files with and without breaks, freezes and
+`--recent`, with a slow model that lists every future and walks the calendar a day at a time. That
+the command never crashes isn't proved. Indexes and overflow are checked as it runs, and it's tested
+on damaged files.
 
 ## Size and exit codes
 With 260 sprints of up to 40 items and a backlog of 2,000, a forecast took under 0.1 s, or 2 s with

@@ -171,55 +171,59 @@ a team knows how long its sprints are, so such a break may still help to give th
   "Size and exit codes".
 
 ## What's proved, and what's tested
-Proved, for every input on which the command finishes:
-- **Items.** Given the backlog's rows, a milestone's count runs to the last item that names it. No
-  named milestone is left out or listed twice, they come nearest first, and the last needs the whole
-  backlog.
+The proofs start at a file's cells, and stop at a table's cells. Between the two, these are proved
+for every input on which the command finishes:
+- **Items.** A milestone's count runs to the last item that names it. No named milestone is left out
+  or listed twice, they come nearest first, and the last needs the whole backlog.
 - **Calendar.** Each row is one break or freeze, with that row's days, and there are no others.
 - **History.** Each row is one sprint, with that row's date and both of its counts. The sprints end
   outside every break, and are evenly spaced by the days outside breaks.
-- **Recent sprints.** With `--recent N`, no forecast in any command draws from more than N sprints.
-  They're the last N of its history, or all if there are no more, and the older ones' counts can't
-  change a chance. What follows holds for the sprints drawn from.
-- **Chances.** Each is exactly the share of possible futures that reach the milestone by that
-  sprint, with a sprint's finished and added counts drawn together. With freezes, those are the
-  futures whose work is done by the latest sprint up to then that ends outside them. More time never
-  lowers a chance, and more work never raises one. Its percentage is rounded down, by less than
-  0.01.
-- **Dates.** A future sprint ends on the day that completes that many sprint lengths after the last
-  listed one, counting only the days outside breaks. It has no date only if that day is past the
-  year 9999.
+- **Recent sprints.** With `--recent N`, every forecast in every command draws from just the last N
+  sprints of its history, or from all if there are no more. Older sprints' counts can't change a
+  chance.
+- **Chances.** Each is exact for the sprints drawn from: it's the share of possible futures that
+  reach the milestone by then, with a sprint's finished and added counts drawn together. A sprint
+  that ends in a freeze has the chance of the sprint before, or 0 if it's the first. More time never
+  lowers a chance, and more work never raises one. Percentages are rounded down, by less than 0.01.
+- **Dates.** The sprint that's K ahead ends K sprint lengths after the last listed one, counting
+  only the days outside breaks. It has no date only if that day is past the year 9999.
 - **Promises.** The promised sprint is the earliest that reaches the level, and there's none just
   when no sprint in the horizon does. A higher level never gets an earlier sprint. No promised date
   is inside a break or a freeze that its forecast knew of.
 - **Rows.** `forecast` has one row for each milestone and level, whose sprint, date and chance are
   all the promised sprint's. A row of `chances` has its own sprint's date and chances, and is marked
   `freeze` just when that date is inside one.
-- **No hindsight.** A past forecast draws on just the sprints that had ended by its day, or the last
-  N of those. Its promise is the earliest sprint that reaches the level, dated from that day. The
-  later sprints' counts can't change it, and nor can a calendar row that was announced later, or the
-  day that the milestone was reached. A sprint's length is taken as known, though for a forecast
-  from the first sprint it may come from the second one's date, and from the breaks between the two.
-- **Verdicts.** A promise is not due just when its date is after the last listed sprint, and kept
-  just when it's due and the milestone was reached by its date. That date and verdict are what its
-  cell shows. No row has a milestone open on the day that another says it was reached.
+- **No hindsight.** A past forecast draws only on sprints that had ended by its day. Its promise is
+  the earliest sprint that reaches the level, dated from that day. Later sprints' counts can't
+  change it, and nor can the day that the milestone was reached, or a calendar row that was
+  announced later. But `items_left` and a sprint's length are taken as known then. Without
+  `--sprint-days`, the length comes from the gap between the first two sprints, so a break in
+  that gap can change a forecast made at the first sprint's end.
+- **Verdicts.** A promise is shown with its date, as `not due` if that's after the last listed
+  sprint. Otherwise it's `kept` if the milestone was reached by that date, and `missed` if not. If
+  one row says that a milestone was reached, no forecast from before that day is scored as waiting
+  beyond it. A row as of that day or later counts as a new milestone of the same name.
 - **Totals.** Each row of past milestones is one forecast, and none is there twice. At each level,
   each forecast is counted once, under its own verdict, and the level's row shows those counts.
   *Share kept* is rounded down, and whether a promise counts in it never depends on whether or when
-  its milestone was reached. There are as many errors to average as forecasts with a known outcome.
+  its milestone was reached.
 
 The compiler also checks that making a report reads no clock, random number or environment variable.
 
-The proofs start at a file's cells, and stop at a table's cells. These are only tested:
-- Splitting a file into rows and cells, and reading a number or a date from a cell.
+These are only tested:
+- Splitting a file into rows and cells, finding each column by its heading, and reading a number or
+  a date from a cell.
 - Which spellings count as one name, which cells count as blank, and noticing repeated headings.
-- That a valid file is accepted. The claims on the readers cover only the files that they accept.
-- Passing the options, the files' contents and the rows from one step to the next, and putting the
-  levels in order.
-- Refusing a horizon that runs past the year 9999 before the work starts.
-- The *Error* score and its mean, the fractions of `--exact`, and how a level is written.
-- The headings, the `Drawn from:` and `Calendar:` lines, the other columns of `check`, the tables'
-  layout, the exit codes and `--memory`.
+- That a valid file is accepted. The proofs cover only the files that are.
+- That a report uses the files and options that you gave, such as the calendar, the horizon and the
+  levels, and prints every row that was worked out, with the levels in order.
+- Refusing a bad option, or a horizon that runs past the year 9999, before the work starts.
+- The values of *Error* and *Mean error*. All that's proved is that there's one error to average for
+  each forecast with a known outcome.
+- The fractions of `--exact`, how a level is written, and the columns of `check` up to *Error*.
+- The lines above the tables, the layout, and the labels: which milestone or level stands over a
+  column, or beside a row of totals.
+- The exit codes and `--memory`.
 
 The tests compare all three reports, on generated files with and without breaks, freezes and
 `--recent`, with a slow model that lists every future and walks the calendar a day at a time. That

@@ -1056,9 +1056,9 @@ fn words_printed(team: Team, command: Str, levels: [Hundredths]) -> List<Text> {
   if team.past.size == 1 { line.add(" --sprint-days {team.sprint_days}") }
   if team.recent is some(most) { line.add(" --recent {most}") }
   for level in levels { line.add(" -c {two_places(level)}") }
-  if not team.calendar.is_empty() {
-    write_file("calendar", team.calendar_file())
-    line.add(" --calendar calendar")
+  for name, rows in team.calendar.group_by(row => "{row.keeper}") {
+    write_file(name, team.calendar_file(rows))
+    line.add(" --calendar {name}")
   }
 
   ran = run_command(line)

@@ -19,8 +19,10 @@ pub type FewDays = Int where 0 <= it <= 2
 // A number of days that's near a whole number of sprints, so that it often meets a sprint's end.
 pub data Span { sprints: FewSprints, days: FewDays }
 
-// `announced` is blank if there's no `notice`.
-pub data CalendarRow { is_break: Bool, start: Span, length: Span, notice: Span? }
+pub type Keeper = team | bank | vendor
+
+// `announced` is blank if there's no `notice`. `keeper` only says whose file the row is in.
+pub data CalendarRow { is_break: Bool, start: Span, length: Span, notice: Span?, keeper: Keeper }
 pub type CalendarRows = List<CalendarRow> where it.size <= 5
 
 // This may be below, at or above the number of sprints in a short history.
@@ -92,9 +94,9 @@ fn Team.after_sprint(self, number: Int) -> Team {
   Team { ..self, calendar: @calendar.filter(row => @announced(row) <= @end_of(number)) }
 }
 
-pub fn Team.calendar_file(self) -> Text {
+pub fn Team.calendar_file(self, rows: [CalendarRow]) -> Text {
   var text = "kind,from,to,announced\n"
-  for row in @calendar {
+  for row in rows {
     kind = if row.is_break { "break" } else { "freeze" }
     announced = row.notice.map(_ => @date(@announced(row))) else ""
     text.add("{kind},{@date(@from(row))},{@date(@to(row))},{announced}\n")

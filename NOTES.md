@@ -21,6 +21,7 @@ None.
 13. A calendar row announced after a past forecast's day never changes what that forecast promised,
     except that a break may help to give a sprint's length, which a team knows from the start.
 14. With `--recent N`, no forecast draws from more than N sprints.
+15. Splitting a calendar's rows among several files, in any order, changes no report.
 
 Rules 2 and 4 hold with any calendar, and for whichever sprints are drawn from.
 
@@ -55,8 +56,10 @@ Rules 2 and 4 hold with any calendar, and for whichever sprints are drawn from.
   given, even inside a break or a freeze.
 - A calendar row's `kind` is `break` or `freeze`, in any case. Its `to` can't be before its `from`,
   nor its `announced` after it. A blank `announced` means `from`, but the column has to be there.
-- The `Calendar:` line counts all of the file's rows, even repeated ones. A calendar with no rows is
-  refused, like any other file.
+- The `Calendar:` line counts all of every calendar's rows, even repeated ones. A calendar with no
+  rows is refused, like any other file, even if another calendar has some.
+- Only `--calendar` and `--confidence` add up when they're repeated. Any other option takes its last
+  value.
 - A sprint's length is taken to be known from the start, so a forecast can be checked from the first
   sprint's end, though the length comes from the gap after it, less any break there.
 - `--recent N` draws from the last N sprints, all equally likely, or from all if there are no more.

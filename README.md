@@ -138,6 +138,11 @@ their promises move to sprint 7:
     (whole backlog)     24         85%       10  2027-06-04  90.69%
     (whole backlog)     24         95%       12  2027-07-02  96.93%
 
+Repeat the option to use several calendars, as in `--calendar freezes.csv --calendar breaks.csv`.
+They count as if their rows were in one file, and their order doesn't matter. Each needs its own
+headings and at least one row, and a bad one is refused by name. The `Calendar:` line counts all
+their rows, even repeated ones.
+
 A **break**'s days belong to no sprint, past or future. A sprint's length counts only the other
 days, weekends included. So a break has to cover whole weeks to keep sprints ending on their usual
 weekday. A holiday that doesn't move the sprint ends isn't a break, so leave it out.

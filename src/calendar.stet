@@ -19,6 +19,14 @@ pub type Calendar { pub readonly periods: List<Period> }
 
 pub fn Calendar.empty() -> Calendar { Calendar { periods: [] } }
 
+pub fn combine(calendars: [Calendar]) -> Calendar {
+  // Every period is kept, as often as it's listed, and there are no others.
+  claim is_permutation(result.periods, calendars.flat_map(listed => listed.periods))
+
+  periods = calendars.flat_map(listed => listed.periods)
+  Calendar { periods: periods.sorted_by(period => period.from) }
+}
+
 // The calendar as the team knew it at the end of `day`.
 pub fn Calendar.as_of(self, day: Date) -> Calendar {
   claim result.periods == @periods.filter(period => period.announced <= day)

@@ -77,3 +77,9 @@ pub proof fn same_days_count_alike(one: Calendar, other: Calendar, start: Int, e
 
   if start < end { same_days_count_alike(one, other, start, end - 1) }
 }
+
+// No calendar can hide another's break or freeze, however the periods are split or ordered.
+pub proof fn combining_loses_no_day(calendars: [Calendar], kind: Kind, day: Int) {
+  claim is_inside(combine(calendars), kind, day)
+    == any listed in calendars { is_inside(listed, kind, day) }
+}

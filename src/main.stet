@@ -25,7 +25,7 @@ data Options {
   horizon: Horizon = 26,     // how many sprints to look ahead
   sprint_days: SprintDays?,  // a sprint's length, needed if there's only one in SPRINTS
   recent: Recent?,           // draw from only the last N sprints
-  calendar: cli.File?,       // the breaks and freezes to forecast around
+  calendar: List<cli.File>,  // the breaks and freezes to forecast around
   memory: Megabytes = 1024,  // about how many megabytes the work may use
   command: Command,
 }
@@ -58,12 +58,7 @@ fn load<T: Owned>(file: cli.File, parse: fn(Str) -> T fails Invalid) -> T {
 fn load_history(file: cli.File, options: Options) -> History {
   claim if succeeds { result.recent == options.recent }
 
-  listed = if options.calendar is some(named) {
-    load(named, calendar.parse)
-  } else {
-    Calendar.empty()
-  }
-
+  listed = calendar.combine(options.calendar.map(named => load(named, calendar.parse)))
   past = load(file, text => history.parse(text, options.sprint_days, listed, options.recent))
 
   // A horizon with no date is refused before the long work. In `check`, a break counts only against

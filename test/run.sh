@@ -28,6 +28,10 @@ printf 'kind,from,to,announced\nbreak,2026-02-02,2026-02-08,\n' > calendar.csv
 expect_exit 0 "$PROGRAM" forecast sprints.csv backlog.csv --calendar calendar.csv
 expect_text out '85%        3  2026-03-13  87.50%'
 
+printf 'kind,from,to,announced\nfreeze,2026-03-13,2026-03-13,\n' > bank.csv
+expect_exit 0 "$PROGRAM" forecast sprints.csv backlog.csv --calendar bank.csv --calendar calendar.csv
+expect_text out '85%        4  2026-03-27  93.75%'
+
 expect_exit 2 "$PROGRAM" forecast sprints.csv missing.csv
 expect_text err 'no such file or folder'
 

@@ -16,6 +16,8 @@ pub const calendar_header = "kind,from,to,announced\n"
 
 pub fn calendar_of(rows: Str) -> Calendar { calendar.parse("{calendar_header}{rows}") }
 
+pub const ditto_problem = "a quote here may be a ditto mark, so write out what it stands for"
+
 // These are small enough for every future to be listed.
 pub type FewItems = u32 where it <= 6
 pub type ShortHistory = List<(FewItems, FewItems)> where 1 <= it.size <= 4

@@ -1,6 +1,8 @@
 // These tests run the real main on a simulated machine.
 import server/scenarios { CommandResult, run_command, start_command, write_file }
-import ./helpers { ShortHistory, ShortHorizon, calendar_header, count_by_listing, draws }
+import ./helpers {
+  ShortHistory, ShortHorizon, calendar_header, count_by_listing, ditto_problem, draws,
+}
 import ./plain_model { Hundredths, Record, Team, two_places }
 
 // Each sprint is a coin toss between a gain of 2 items and none, so the odds can be checked by
@@ -1046,6 +1048,41 @@ test "a bad calendar is refused by name, wherever it comes" with scenarios {
     write_file("good", small_calendar)
     write_file("bad", "{calendar_header}{rows}")
     expect run_command("chances sprints backlog {calendars}") == refused("bad: {problem}")
+  })
+}
+
+test "ditto marks are refused, even in an ignored column" with scenarios {
+  var backlog = "item,milestone,owner\n"
+  for i, row in sample_backlog.lines()[1..] {
+    backlog.add(if 1 <= i <= 6 { "{row},\"\n" } else { "{row},Ann\n" })
+  }
+
+  with_samples(() => {
+    write_file("backlog", backlog)
+    expect run_command("forecast sprints backlog -c 85")
+      == refused("backlog: line 3: {ditto_problem}")
+  })
+}
+
+test "other quoted cells may hold line breaks, separators and quotes" with scenarios {
+  rows = [
+    "item,milestone,notes\n",
+    "Login,,\"\nAgreed with Risk, Legal\n\"\n",
+    "Cards,,\"Debit first,\nthen credit,\"\n",
+    "Limits,,\",a,b,\"\n",
+    "Fees,,\"\"\"\"\n",
+    "Sign-off,Pilot,Milestone\n",
+  ]
+
+  with_samples(() => {
+    write_file("backlog", rows.join(""))
+    expect run_command("forecast sprints backlog -c 85") == printed("""
+      History: 12 sprints of 14 days, to 2027-01-01
+      Horizon: 26 sprints, to 2027-12-31
+
+      Milestone  Items  Confidence  Sprints  Date        Chance
+      Pilot          5         85%        3  2027-02-12  91.03%
+      """)
   })
 }
 

@@ -1,4 +1,4 @@
-import ./helpers { Spelling, spelled }
+import ./helpers { Spelling, ditto_problem, spelled }
 
 fn read_back(text: Str) -> Text {
   {
@@ -101,6 +101,77 @@ test "whatever a spreadsheet writes is read back" (
     == filled.map(entry => "{entry.item.text}={entry.note.text}")
 }
 
+fn outcome(text: Str) -> Text {
+  "{rows(text, ["item", "note"]).size} rows" catch e { e.message }
+}
+
+// Quotes nothing, like a person who types the file.
+fn typed(lines: [List<Text>], mark: Mark, end: Str) -> Text {
+  lines.map(cells => cells.join(mark.text) + end).join("")
+}
+
+type Column = Int where 0 <= it <= 3
+type FewRows = Int where 0 <= it <= 3
+
+test "ditto marks down any column never lose a row" (
+  mark: Mark,
+  column: Column,
+  above: FewRows,
+  between: FewRows,
+  below: List<Bool>,
+) {
+  dittos = List.filled(above, false) + [true] + List.filled(between, false) + [true] + below
+  var lines: List<List<Text>> = [["key", "item", "note", "owner"]]
+  for has_ditto in dittos {
+    var cells: List<Text> = ["B-1", "Pay", "", "Ann"]
+    if has_ditto { cells[column] = `"` }
+    lines.push(cells)
+  }
+
+  expect outcome(typed(lines, mark, each("\n", "\r\n"))) == "line {above + 2}: {ditto_problem}"
+}
+
+test "a quoted cell is judged by its ends, in any column, and among the headings too" (
+  mark: Mark,
+  column: Column,
+  is_heading: Bool,
+  has_cr: Bool,
+) {
+  // Here a comma stands for the file's separator, and a slash for a line break.
+  (shape, is_refused) = each(
+    (",a/b,", true),
+    (",a/", true),
+    ("/a,", true),
+    (",/", true),
+    ("/,", true),
+    (",/,", true),
+    (",", false),
+    ("/", false),
+    (",a,", false),
+    ("/a,b/", false),
+    (",a/b", false),
+    ("a/b,", false),
+    (" /a,", false),
+  )
+  end = if has_cr { "\r\n" } else { "\n" }
+  cell = "\"{shape.replace(",", mark.text).replace("/", end)}\""
+  var lines: List<List<Text>> = [["item", "note", "owner"], ["Pay", "", "Ann"]]
+  lines[0].insert(column, if is_heading { cell } else { "other" })
+  lines[1].insert(column, if is_heading { "other" } else { cell })
+  line = if is_heading { 1 } else { 2 }
+  expect outcome(typed(lines, mark, end))
+    == if is_refused { "line {line}: {ditto_problem}" } else { "1 rows" }
+}
+
+test "only the file's own separator suggests a ditto mark" {
+  expect outcome("item;note\nPay;\",a\nb,\"") == "1 rows"
+}
+
+test "a ditto mark is reported where its row starts, even if that's blank or too long" {
+  row = each("\"a\nb\"\t\"\nc\t\"", "\t\"\n\t\"", "a\t\"\nb\t\"\tc")
+  expect outcome("item\tnote\n{row}") == "line 2: {ditto_problem}"
+}
+
 test "a second export's headings never pass for a row" (
   first: Layout,
   other: Layout,
@@ -111,8 +182,7 @@ test "a second export's headings never pass for a row" (
   start = written(first, :no_row, "Item", "NOTE", first.other_heading.text)
     + written(first, entry.blank_above, entry.item.text, entry.note.text, entry.other.text)
   headings = written(second, :no_row, spelled("item", spelling), "Note", second.other_heading.text)
-  expect ("{rows(start + headings, ["item", "note"]).size} rows" catch e { e.message })
-    == "line {start.count("\n") + 1}: the headings are repeated here"
+  expect outcome(start + headings) == "line {start.count("\n") + 1}: the headings are repeated here"
 }
 
 test "a row that only resembles the headings is read" {

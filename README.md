@@ -22,6 +22,11 @@ each.
 List the past milestones that are still open too, with `reached` blank, or the score will flatter.
 When one is reached, fill in that day on all of its rows.
 
+**Write out ditto marks.** In CSV, two bare `"` in a column quote everything between them, which
+would lose rows. So in any file and any column, a cell is refused if it holds a line break, and has
+the file's separator at one end, and the separator or a line break at the other. The message names
+the line where its row starts.
+
 ## Dates to promise
     $ out/odds forecast examples/sprints.csv examples/backlog.csv
     History: 12 sprints of 14 days, to 2027-01-01
@@ -172,6 +177,10 @@ a team knows how long its sprints are, so such a break may still help to give th
 - **An open milestone counts in *Mean error* with its error so far,** so that the overdue ones
   aren't hidden. But a recent one can lower the mean: the sample's is 0.49 with Staff pilot, and
   0.65 without. A forecast with no known outcome yet is left out.
+- **Ditto marks are known only by the cell that they make.** A real note of that shape is refused
+  too, so change its first or last character. Marks that make another shape can still lose rows with
+  no warning, as when a space follows the first mark in the last column, or two rows hold nothing
+  but marks.
 - **A run may use about 1 GB** unless `--memory` says otherwise, and nothing limits its time. See
   "Size and exit codes".
 
@@ -218,7 +227,8 @@ The compiler also checks that making a report reads no clock, random number or e
 These are only tested:
 - Splitting a file into rows and cells, finding each column by its heading, and reading a number or
   a date from a cell.
-- Which spellings count as one name, which cells count as blank, and noticing repeated headings.
+- Which spellings count as one name, which cells count as blank, and noticing repeated headings and
+  ditto marks.
 - That a valid file is accepted. The proofs cover only the files that are.
 - That a report uses the files and options that you gave, such as the calendar, the horizon and the
   levels, and prints every row that was worked out, with the levels in order.

@@ -12,13 +12,14 @@ pub type Row { line: Int, cells: Map<Text, Text> }
 
 // Columns are found by name, whatever their case or order, and any others are ignored.
 pub fn rows(text: Str, columns: [Str]) -> List<Row> {
-  var reader = csv.reader(text, find_separator(text, columns))
-  if not next_row(edit reader) { return [] }
+  separator = find_separator(text, columns)
+  var reader = csv.reader(text, separator)
+  if not next_row(edit reader, separator) { return [] }
   headings = reader.row.map(heading => name_key(heading))
   positions = columns.map(column => find_column(headings, column))
 
   var found = List<Row>()
-  while next_row(edit reader) {
+  while next_row(edit reader, separator) {
     if reader.row.size != headings.size {
       fail invalid_line(reader.line, "expected {headings.size} cells, but found {reader.row.size}")
     }
@@ -61,8 +62,10 @@ const separators: [csv.Separator; 4] = [',', ';', '\t', '|']
 fn find_separator(text: Str, columns: [Str]) -> csv.Separator {
   for separator in separators {
     var reader = csv.reader(text, separator)
-    has_headings = next_row(edit reader) catch _ { continue }
-    if has_headings and names_all(reader.row, columns) { return separator }
+    while (reader.next() catch _ { false }) {
+      if names_all(reader.row, columns) { return separator }
+      if not reader.row.all(cell => looks_blank(cell)) { break }
+    }
   }
 
   csv.guess_separator(text)
@@ -81,13 +84,29 @@ fn repeats_headings(cells: [Text], headings: [Text], columns: [Str], positions: 
 }
 
 // Skips rows with nothing in them, which a spreadsheet saves as ",,".
-fn next_row(edit reader: csv.Reader) -> Bool {
+fn next_row(edit reader: csv.Reader, separator: csv.Separator) -> Bool {
   while (reader.next() catch e { fail invalid_line(e.line, "{e.kind.message()}") }) {
+    if reader.row.any(cell => may_span_ditto_marks(cell, separator)) {
+      problem = "a quote here may be a ditto mark, so write out what it stands for"
+      fail invalid_line(reader.line, problem)
+    }
+
     if not reader.row.all(cell => looks_blank(cell)) { return true }
   }
 
   false
 }
+
+// CSV takes two ditto marks in a column for the quotes around one cell, which then holds the rest
+// of the first mark's row, any rows between, and the start of the second's.
+fn may_span_ditto_marks(cell: [u8], separator: csv.Separator) -> Bool {
+  [first, .., last] = cell else return false
+  has_such_ends = (first == separator and (last == separator or is_line_break(last)))
+    or (is_line_break(first) and last == separator)
+  has_such_ends and cell.any(is_line_break)
+}
+
+fn is_line_break(byte: u8) -> Bool { byte is '\r' | '\n' }
 
 fn find_column(headings: [Text], column: Str) -> Int {
   if headings.count(heading => heading == column) > 1 {

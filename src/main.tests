@@ -1086,6 +1086,38 @@ test "other quoted cells may hold line breaks, separators and quotes" with scena
   })
 }
 
+test "dashes, apostrophes and a Turkish i don't split a milestone" with scenarios {
+  with_samples(() => {
+    write_file(
+      "backlog",
+      """
+        item,milestone
+        Item 1,Go\u{2011}live
+        Item 2,Phase 1 - pilot
+        Item 3,Teller\u{2019}s desk
+        Item 4,Canl\u{131}
+        Item 5,Golive
+        Item 6,Phase 1 \u{2013} pilot
+        Item 7,Teller's desk
+        Item 8,Go-live
+        Item 9,
+        Item 10,CANLI
+        """,
+    )
+    expect run_command("forecast sprints backlog -c 85") == printed("""
+      History: 12 sprints of 14 days, to 2027-01-01
+      Horizon: 26 sprints, to 2027-12-31
+
+      Milestone        Items  Confidence  Sprints  Date        Chance
+      Golive               5         85%        3  2027-02-12  91.03%
+      Phase 1 \u{2013} pilot      6         85%        3  2027-02-12  87.38%
+      Teller's desk        7         85%        4  2027-02-26  91.72%
+      Go-live              8         85%        4  2027-02-26  89.06%
+      CANLI               10         85%        5  2027-03-12  90.96%
+      """)
+  })
+}
+
 // Runs a command on the team's history, and returns its lines without their padding.
 fn words_printed(team: Team, command: Str, levels: [Hundredths]) -> List<Text> {
   write_file("sprints", team.sprints_file())

@@ -53,6 +53,45 @@ test "matches a backlog that's worked through an item at a time" (
   expect milestones(rows) == expected.join(" ")
 }
 
+// Each row lists, with spaces between, the ways to write what a reader takes for one character.
+table Glyph  | forms: Str {
+  dash       | "- \u{2010} \u{2011} \u{2012} \u{2013} \u{2014} \u{2015} \u{2212}"
+  apostrophe | "' \u{2018} \u{2019}"
+  quote      | "\" \u{201c} \u{201d}"
+  letter_i   | "i I \u{131} \u{130} I\u{307} i\u{307}"
+  acute_i    | "\u{ed} \u{cd} i\u{301} \u{131}\u{301} \u{130}\u{301}"
+  low_dot_i  | "\u{1ecb} I\u{323} \u{131}\u{323} \u{130}\u{323}"
+  letter_z   | "z Z"
+  dotted_z   | "\u{17c} Z\u{307}"
+}
+
+type Name = List<Glyph> where 1 <= it.size <= 3
+type Names = List<Name> where 1 <= it.size <= 3
+
+// An item picks one of the names, and a form for each of that name's characters.
+data Mention { name: u8, forms: [u8; 3] }
+type Mentions = List<Mention> where it.size >= 1
+
+test "a milestone runs to its last item, however each item writes it" (
+  names: Names,
+  mentions: Mentions,
+) {
+  named = mentions.map(mention => names[Int(mention.name) % names.size])
+  var rows = "", expected = List<Text>()
+  for at, name in named {
+    var written = ""
+    for i, glyph in name {
+      forms = glyph.forms.words().list()
+      written.add(forms[Int(mentions[at].forms[i]) % forms.size])
+    }
+
+    rows.add("a,\"{written.replace(`"`, `""`)}\"\n")
+    if not named[at + 1..].has(name) { expected.push("{written}={at + 1}") }
+  }
+
+  expect milestones(rows) == expected.join(" ")
+}
+
 test "a blank row isn't an item, and an item of several lines is just one" {
   expect milestones("a,\n\n,\n\"b\nc, d\",Pilot\n,\n") == "Pilot=2"
 }

@@ -47,6 +47,11 @@ test "a space that can't be told from another doesn't get a forecast counted twi
     == "line 3: this milestone is already listed as of 2026-01-09"
 }
 
+test "nor does another dash, apostrophe or i" {
+  expect problem("Ann's go-live,2026-01-09,5,\nANN\u{2019}S GO\u{2011}L\u{130}VE,2026-01-09,5,")
+    == "line 3: this milestone is already listed as of 2026-01-09"
+}
+
 test "a forecast is listed only once, however it's spelled" (one: Spelling, other: Spelling) {
   expect problem(
     "{spelled("Go live", one)},2026-01-09,5,\n{spelled("go live", other)},2026-01-09,5,"

@@ -26,6 +26,12 @@ test "headings and blank rows are known by how they look" (heading: Spelling, bl
     == "2026-01-09=8"
 }
 
+test "a heading may have a Turkish i" {
+  heading = each("S\u{130}ZE", "s\u{131}ze")
+  expect read_back("day,{heading}\n2026-01-09,8") == "2026-01-09=8"
+  expect read_back("day,size,{heading}\n") == `more than one column is named "size"`
+}
+
 test "each column has to be there once" {
   expect read_back("day\n") == `no column is named "size"`
   expect read_back("day,size,Size\n") == `more than one column is named "size"`

@@ -11,7 +11,8 @@ None.
    the horizon is too short.
 5. A check on a past forecast uses only the history that was available then.
 6. No chance is shown as better than it is.
-7. A milestone's count includes every item down to the last one that names it.
+7. A milestone's count includes every item down to the last one that names it, in any of the
+   spellings that README.md counts as the same.
 8. A date and a chance that are shown together belong to the same sprint.
 9. The totals count each past forecast once at each level, under the verdict that its cell shows.
 10. No forecast is scored as still waiting after its milestone was reached.
@@ -76,8 +77,7 @@ Rules 2 and 4 hold with any calendar, and for whichever sprints are drawn from.
   it reaches it. Levels are shown lowest first, and once each.
 - A `no promise` row of a forecast shows the chance at the horizon.
 - A chance that's above 0 but below 0.01% is shown as `<0.01%`.
-- Milestone names that differ only in case, in the spacing between words or by invisible characters
-  are one milestone. A cell that looks blank is blank.
+- A cell that looks blank is blank.
 - If the last item names no milestone, the end of the backlog is forecast as `(whole backlog)`.
 - Items may share a name, but it can't be blank.
 - A past milestone needs at least one item left, and is listed only once for each `as_of`. Its

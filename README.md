@@ -27,6 +27,15 @@ would lose rows. So in any file and any column, a cell is refused if it holds a 
 the file's separator at one end, and the separator or a line break at the other. The message names
 the line where its row starts.
 
+**Names and headings are compared by how they read.** Case, the spacing between words and invisible
+characters don't matter, and the characters on each of these lines count as the same:
+- `-`, the hyphens and dashes U+2010 to U+2015, and the minus sign U+2212
+- `'`, `‘` and `’`
+- `"`, `“` and `”`
+- `i`, `I`, `ı` and `İ`
+
+A backlog's milestone is printed as its last item spells it.
+
 ## Dates to promise
     $ out/odds forecast examples/sprints.csv examples/backlog.csv
     History: 12 sprints of 14 days, to 2027-01-01
@@ -181,6 +190,10 @@ a team knows how long its sprints are, so such a break may still help to give th
   too, so change its first or last character. Marks that make another shape can still lose rows with
   no warning, as when a space follows the first mark in the last column, or two rows hold nothing
   but marks.
+- **Any other difference in a name makes a second milestone,** and the first may then be promised
+  too early. `Go-live`, `Go live` and `Golive` are three. An accent, a backtick for an apostrophe,
+  or a look-alike letter from another alphabet splits a name too. But Turkish words that differ only
+  by `ı` and `i`, such as `Sınır` and `Sinir`, are one milestone.
 - **A run may use about 1 GB** unless `--memory` says otherwise, and nothing limits its time. See
   "Size and exit codes".
 

@@ -1,11 +1,33 @@
 // Compares what people type or paste by how it reads.
 import unicode
 
+const dot_above: Char = '\u{307}'
+
 // Names have the same key if they differ only in case, in the spacing between their words, in how
-// an accent is encoded, or by characters that can't be seen.
+// an accent is encoded, by characters that can't be seen, or by those that `plain_form` replaces.
 pub fn name_key(name: Str) -> Text {
   visible = unicode.split_where(name, is_hidden).join("")
-  unicode.name_key(unicode.words(visible).join(" "))
+  folded = unicode.nfd(unicode.name_key(unicode.words(visible).join(" ")))
+
+  // A Turkish İ is now an i and a separate dot, which may come after another accent.
+  var key = "", base: Char = ' '
+  for char in folded.chars {
+    plain = plain_form(char)
+    if unicode.category(plain) is not :nonspacing_mark { base = plain }
+    if not (base == 'i' and plain == dot_above) { key.push_char(plain) }
+  }
+
+  key
+}
+
+fn plain_form(char: Char) -> Char {
+  match char {
+    '\u{2010}'..='\u{2015}' | '\u{2212}' => '-'
+    '‘' | '’' => '\''
+    '“' | '”' => '"'
+    'ı' => 'i'
+    else => char
+  }
 }
 
 pub fn looks_blank(text: Str) -> Bool {

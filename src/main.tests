@@ -1118,6 +1118,23 @@ test "dashes, apostrophes and a Turkish i don't split a milestone" with scenario
   })
 }
 
+test "a second export is refused even if its columns are further along" with scenarios {
+  with_samples(() => {
+    write_file(
+      "backlog",
+      """
+        item,milestone,status,points
+        Login,Pilot,open,3
+        key,owner,item,milestone
+        B-1,Ann,Transfers,Pilot
+        B-2,Ann,Cards,Pilot
+        """,
+    )
+    expect run_command("forecast sprints backlog -c 95")
+      == refused("backlog: line 3: the headings are repeated here")
+  })
+}
+
 // Runs a command on the team's history, and returns its lines without their padding.
 fn words_printed(team: Team, command: Str, levels: [Hundredths]) -> List<Text> {
   write_file("sprints", team.sprints_file())

@@ -107,8 +107,8 @@ test "whatever a spreadsheet writes is read back" (
     == filled.map(entry => "{entry.item.text}={entry.note.text}")
 }
 
-fn outcome(text: Str) -> Text {
-  "{rows(text, ["item", "note"]).size} rows" catch e { e.message }
+fn outcome(text: Str, columns: [Str] = ["item", "note"]) -> Text {
+  "{rows(text, columns).size} rows" catch e { e.message }
 }
 
 // Quotes nothing, like a person who types the file.
@@ -189,6 +189,41 @@ test "a second export's headings never pass for a row" (
     + written(first, entry.blank_above, entry.item.text, entry.note.text, entry.other.text)
   headings = written(second, :no_row, spelled("item", spelling), "Note", second.other_heading.text)
   expect outcome(start + headings) == "line {start.count("\n") + 1}: the headings are repeated here"
+}
+
+// Puts each of the headings somewhere among five cells that say `filler`.
+fn scattered(headings: [Text], places: [u8], filler: Str) -> List<Text> {
+  var cells = List.filled_by(5, _ => "{filler}")
+  for i, heading in headings { cells.insert(Int(places[i]) % (cells.size + 1), heading) }
+  cells
+}
+
+test "a row is refused just if it has every required heading, in whichever columns" (
+  mark: Mark,
+  first_places: [u8; 4],
+  later_places: [u8; 4],
+  spelling: Spelling,
+  missing: u8?,
+) {
+  columns = each(
+    "ended finished added",
+    "item milestone",
+    "milestone as_of items_left reached",
+    "kind from to announced",
+  )
+    .words()
+    .list()
+  letter_i = each("I", "\u{131}", "\u{130}", "I\u{307}")
+  var later = columns.map(name => spelled(" {name.upper_ascii().replace("I", letter_i)}", spelling))
+  if missing is some(index) { later[Int(index) % later.size].add("e") }
+
+  lines = [
+    scattered(columns.map(name => "{name}"), first_places, "status"),
+    scattered(later, later_places, "owner"),
+  ]
+
+  expect outcome(typed(lines, mark, "\n"), columns)
+    == if missing is none { "line 2: the headings are repeated here" } else { "1 rows" }
 }
 
 test "a row that only resembles the headings is read" {

@@ -27,6 +27,9 @@ would lose rows. So in any file and any column, a cell is refused if it holds a 
 the file's separator at one end, and the separator or a line break at the other. The message names
 the line where its row starts.
 
+**Don't join two exports.** In any file, a later row is refused if it has all of that file's
+required headings among its cells, in whichever columns.
+
 **Names and headings are compared by how they read.** Case, the spacing between words and invisible
 characters don't matter, and the characters on each of these lines count as the same:
 - `-`, the hyphens and dashes U+2010 to U+2015, and the minus sign U+2212
@@ -194,6 +197,9 @@ a team knows how long its sprints are, so such a break may still help to give th
   too early. `Go-live`, `Go live` and `Golive` are three. An accent, a backtick for an apostrophe,
   or a look-alike letter from another alphabet splits a name too. But Turkish words that differ only
   by `ı` and `i`, such as `Sınır` and `Sinir`, are one milestone.
+- **A second export is known only by its headings.** If they're missing, or one has another name,
+  its rows are read under the first export's headings. A real item is refused if its cells say both
+  "Item" and "Milestone", even in ignored columns.
 - **A run may use about 1 GB** unless `--memory` says otherwise, and nothing limits its time. See
   "Size and exit codes".
 

@@ -3,7 +3,7 @@
 import csv
 import time { Date }
 import unicode
-import ./spelling { looks_blank, name_key }
+import ./spelling { has_key, looks_blank, name_key }
 
 // What's wrong with an input file, worded for the person who has to mend it.
 pub data Invalid { message: Text }
@@ -24,7 +24,8 @@ pub fn rows(text: Str, columns: [Str]) -> List<Row> {
       fail invalid_line(reader.line, "expected {headings.size} cells, but found {reader.row.size}")
     }
 
-    if repeats_headings(reader.row, headings, columns, positions) {
+    // Two exports were joined here. The second may have its columns anywhere.
+    if names_all(reader.row, columns) {
       fail invalid_line(reader.line, "the headings are repeated here")
     }
 
@@ -72,15 +73,7 @@ fn find_separator(text: Str, columns: [Str]) -> csv.Separator {
 }
 
 fn names_all(cells: [Text], columns: [Str]) -> Bool {
-  keys = cells.map(cell => name_key(cell))
-  columns.all(column => keys.has(column))
-}
-
-// True of the row where two exports were joined, even if their columns are in another order. The
-// ignored columns alone can't make it so, since they may well say "Item" and "Milestone".
-fn repeats_headings(cells: [Text], headings: [Text], columns: [Str], positions: [Int]) -> Bool {
-  positions.any(at => not looks_blank(cells[at]) and headings.has(name_key(cells[at])))
-    and names_all(cells, columns)
+  columns.all(column => cells.any(cell => has_key(cell, column)))
 }
 
 // Skips rows with nothing in them, which a spreadsheet saves as ",,".

@@ -219,7 +219,7 @@ test "a row is refused just if it has every required heading, in whichever colum
 
   lines = [
     scattered(columns.map(name => "{name}"), first_places, "status"),
-    scattered(later, later_places, "owner"),
+    scattered(later.map(name => "\"{name}\""), later_places, "owner"),
   ]
 
   expect outcome(typed(lines, mark, "\n"), columns)
@@ -227,6 +227,11 @@ test "a row is refused just if it has every required heading, in whichever colum
 }
 
 test "a row that only resembles the headings is read" {
-  row = each("Item,,,,", "Type,Note,,,", "a,,Item,Note,")
+  row = each("Item,,,,", "Type,Note,,,", "a,,Item,Notes,")
   expect rows("item,note,type,parent,\n{row}", ["item", "note"]).size == 1
+}
+
+test "a real row is refused if its ignored cells have every heading" {
+  expect outcome("item,note,type,parent,\na,,Item,Note,")
+    == "line 2: the headings are repeated here"
 }

@@ -30,6 +30,18 @@ fn plain_form(char: Char) -> Char {
   }
 }
 
+// This is asked of every cell in a file, so it rules most of them out by a character or two.
+pub fn has_key(name: Str, key: Str) -> Bool {
+  name.chars.all(char => may_be_in_key(char, key)) and name_key(name) == key
+}
+
+fn may_be_in_key(char: Char, key: Str) -> Bool {
+  match char {
+    '!'..='~' => key.chars.has(char.lower_ascii())
+    else => char == dot_above or key.contains(name_key("{char}"))
+  }
+}
+
 pub fn looks_blank(text: Str) -> Bool {
   unicode.trim_where(text, char => char.is_space() or is_hidden(char)).is_empty()
 }

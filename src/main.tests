@@ -1135,6 +1135,55 @@ test "a second export is refused even if its columns are further along" with sce
   })
 }
 
+test "a generous horizon doesn't slow a forecast" with scenarios {
+  with_samples(() => {
+    expect run_command("forecast sprints backlog --horizon 9999") == printed("""
+      History: 12 sprints of 14 days, to 2027-01-01
+      Horizon: 9,999 sprints, to 2410-04-09
+
+      Milestone        Items  Confidence  Sprints  Date        Chance
+      Staff pilot          8         50%        2  2027-01-29  52.77%
+      Staff pilot          8         85%        4  2027-02-26  89.06%
+      Staff pilot          8         95%        6  2027-03-26  97.53%
+      Public launch       18         50%        5  2027-03-12  55.46%
+      Public launch       18         85%        8  2027-04-23  91.25%
+      Public launch       18         95%        9  2027-05-07  95.17%
+      (whole backlog)     24         50%        7  2027-04-09  59.62%
+      (whole backlog)     24         85%       10  2027-05-21  90.69%
+      (whole backlog)     24         95%       12  2027-06-18  96.93%
+      """)
+  })
+}
+
+test "nor does it when the history has two huge counts" with scenarios {
+  var sprints = "ended,finished,added\n"
+  for i in 0..260 {
+    ended = helpers.day("2017-01-06").plus_days(14 * i) else panic("it's within ten years")
+    finished = if i == 20 { 15_000 } else { 7 * i % 41 }
+    added = if i == 0 { 20_000 } else { 5 * i % 21 }
+    sprints.add("{ended},{finished},{added}\n")
+  }
+
+  with_samples(() => {
+    write_file("sprints", sprints)
+    expect run_command("forecast sprints backlog --horizon 156") == printed("""
+      History: 260 sprints of 14 days, to 2026-12-11
+      Horizon: 156 sprints, to 2032-12-03
+
+      Milestone        Items  Confidence  Sprints  Date        Chance
+      Staff pilot          8         50%        1  2026-12-25  55.76%
+      Staff pilot          8         85%        3  2027-01-22  87.33%
+      Staff pilot          8         95%        5  2027-02-19  95.08%
+      Public launch       18         50%        2  2027-01-08  58.30%
+      Public launch       18         85%        5  2027-02-19  89.35%
+      Public launch       18         95%        8  2027-04-02  96.32%
+      (whole backlog)     24         50%        3  2027-01-22  64.21%
+      (whole backlog)     24         85%        6  2027-03-05  89.33%
+      (whole backlog)     24         95%        9  2027-04-16  95.95%
+      """)
+  })
+}
+
 // Runs a command on the team's history, and returns its lines without their padding.
 fn words_printed(team: Team, command: Str, levels: [Hundredths]) -> List<Text> {
   write_file("sprints", team.sprints_file())

@@ -1185,9 +1185,14 @@ test "nor does it when the history has two huge counts" with scenarios {
 }
 
 // Runs a command on the team's history, and returns its lines without their padding.
-fn words_printed(team: Team, command: Str, levels: [Hundredths]) -> List<Text> {
+fn words_printed(
+  team: Team,
+  command: Str,
+  levels: [Hundredths],
+  horizon: u32? = none,
+) -> List<Text> {
   write_file("sprints", team.sprints_file())
-  var line = "{command} --horizon {team.horizon}"
+  var line = "{command} --horizon {horizon else team.horizon}"
   if team.past.size == 1 { line.add(" --sprint-days {team.sprint_days}") }
   if team.recent is some(most) { line.add(" --recent {most}") }
   for level in levels { line.add(" -c {two_places(level)}") }
@@ -1233,6 +1238,20 @@ test "forecast and chances print what the plain model does" (
     expect words_printed(team, "chances sprints backlog", []) == team.chances(milestones, false)
     expect words_printed(team, "chances sprints backlog --exact", [])
       == team.chances(milestones, true)
+  })
+}
+
+test "a longer horizon keeps every promise, and needs no more room once all are made" (
+  team: Team,
+  levels: ChosenLevels,
+) with scenarios {
+  with_tool(() => {
+    command = "forecast sprints backlog --memory 8"
+    rows = words_printed(team, command, levels, horizon: 20).filter(line => line.has('%'))
+    promised = rows.filter(row => not row.contains("no promise"))
+    longer =
+      words_printed(team, command, levels, horizon: if promised == rows { 90_000 } else { 40 })
+    expect promised.all(row => longer.has(row))
   })
 }
 

@@ -23,6 +23,7 @@ None.
     except that a break may help to give a sprint's length, which a team knows from the start.
 14. With `--recent N`, no forecast draws from more than N sprints.
 15. Splitting a calendar's rows among several files, in any order, changes no report.
+16. A longer horizon never changes a promise that a shorter one made, or its chance.
 
 Rules 2 and 4 hold with any calendar, and for whichever sprints are drawn from.
 

@@ -270,10 +270,22 @@ a horizon of 260. `check` makes a forecast for each row, and 1,000 rows took 10 
 horizon of 52. A calendar adds little time. But each forecast in `check` keeps the rows that it
 knew, so those 1,000 used 19 MB with 100 calendar rows, and 785 MB with 10,000.
 
-A few huge counts cost little. But many unrelated huge counts, or a horizon of many thousands, can
-need any amount of time and memory. The command gives up at `--memory`, or at the limit that the
-process was given if that's lower, and its message then follows a trace of where it stopped. Nothing
-limits the time.
+When every row has a promise, `forecast` takes about as long as with a horizon that just holds them
+all, however generous `--horizon` is. A few huge counts cost little over a few dozen sprints, but
+the work grows quickly with each sprint more. So these runs can still take minutes, or longer:
+- `chances` or `check` with a long horizon, since they work out all of it. `check` does so for each
+  row.
+- `forecast` with a long horizon and even one `no promise` row, which shows the exact chance at the
+  horizon. `-c 100` often gives one.
+- `forecast` with a promise that's itself far off, even if only because of a long freeze.
+
+With ordinary counts, "long" means thousands of sprints. But with 260 sprints, of which one added
+20,000 items and one finished 15,000, working out 26 sprints takes under a second, and 156 take
+about two minutes. Many unrelated huge counts can need any amount of time and memory, even within
+the default horizon.
+
+The command gives up at `--memory`, or at the limit that the process was given if that's lower, and
+its message then follows a trace of where it stopped. Nothing limits the time.
 
 | Exit code | Meaning |
 |-|-|

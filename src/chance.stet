@@ -55,6 +55,12 @@ pub fn Chance.to_float(self) -> F64 {
     else panic("a chance is from 0 to 1")
 }
 
+// The share of futures that may miss a promise at this level. It's rounded, so it's only for
+// guesses.
+pub fn accepted_risk(level: Confidence) -> F64 {
+  F64(certain_units - level.units) / F64(certain_units)
+}
+
 fn quotient(dividend: Nat, divisor: Nat) -> Nat {
   (dividend.div_rem(divisor) else panic("there's always a possible future")).quotient
 }

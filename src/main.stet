@@ -88,7 +88,8 @@ fn run(options: Options) -> Text {
   match options.command {
     :forecast(sprints_file, backlog_file, levels) => {
       past = load_history(sprints_file, options)
-      forecasts = forecast.for_milestones(past, load(backlog_file, backlog.parse), options.horizon)
+      milestones = load(backlog_file, backlog.parse)
+      forecasts = forecast.until_promised(past, milestones, levels.in_order(), options.horizon)
       report.dates(past, forecasts, levels.in_order(), options.horizon)
     }
     :chances(sprints_file, backlog_file, notation) => {

@@ -5,7 +5,7 @@
 // are left. So the counts for each length follow from those for the length before, and one pass
 // serves every milestone. Backlogs of neighboring sizes often have the same count, so the table
 // holds runs of sizes. That keeps it small when the history has huge counts.
-part odds_proofs
+part odds_guess, odds_proofs
 
 import big { Nat, power }
 import ./chance { Chance }
@@ -43,7 +43,7 @@ pub fn chances(past: [Sprint], items_left: [Size], horizon: Horizon) -> List<Lis
     result[i].size == horizon and is_exact(result[i], past, left)
   }
 
-  worst_loss = past.map(sprint => max(-sprint.gain(), 0)).max() else panic("there's a past sprint")
+  worst_loss = worst_loss_in(past)
   farthest = items_left.max() else return []
 
   draws = group_by_gain(past)
@@ -70,6 +70,10 @@ pub fn chances(past: [Sprint], items_left: [Size], horizon: Horizon) -> List<Lis
 
 // How much the sprint shrank the backlog, which is negative if it grew.
 fn Sprint.gain(self) -> Int { Int(@finished) - @added }
+
+fn worst_loss_in(past: [Sprint]) -> Int {
+  past.map(sprint => max(-sprint.gain(), 0)).max() else panic("there's a past sprint")
+}
 
 // `sprints` of the past sprints had this gain, and so all lead to the same backlog.
 type Draw { gain: Int, sprints: Size }

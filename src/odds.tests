@@ -74,3 +74,7 @@ test "matches a list of every future when small and huge counts are mixed" (
       == chance_of(u64(count_by_listing(past, total(backlog), ahead)), u64(past.size.pow(ahead)))
   }
 }
+
+test "a guess doesn't take a tiny risk for certainty" {
+  expect guess_sprints([sprint(1, 0), sprint(0, 0)], 1, 0.0, 1200) == 1200
+}

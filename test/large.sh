@@ -39,6 +39,9 @@ expect_line 'Mean error: 0.00 sprints, over 350 forecasts'
 "$PROGRAM" forecast mixed.csv backlog.csv --horizon 200 > out
 expect_line 'M39 2000 95% 182 2027-07-01 95.03%'
 
+"$PROGRAM" forecast mixed.csv backlog.csv --horizon 999999 --memory 32 > out
+expect_line 'M39 2000 95% 182 2027-07-01 95.03%'
+
 # The last two sprints of mixed.csv gain 33 items each, and so clear 2,000 in 61 sprints.
 "$PROGRAM" forecast mixed.csv backlog.csv --horizon 200 --recent 2 > out
 expect_line 'M39 2000 95% 61 2027-03-02 100.00%'

@@ -208,7 +208,8 @@ The proofs start at a file's cells, and stop at a table's cells. Between the two
 for every input on which the command finishes:
 - **Items.** A milestone's count runs to the last item that names it. No named milestone is left out
   or listed twice, they come nearest first, and the last needs the whole backlog.
-- **Calendar.** Each row is one break or freeze, with that row's days, and there are no others.
+- **Calendar.** Each row is one break or freeze, with that row's days, and there are no others. Combining
+  calendars keeps just their breaks and freezes, each as often as it's listed.
 - **History.** Each row is one sprint, with that row's date and both of its counts. The sprints end
   outside every break, and are evenly spaced by the days outside breaks.
 - **Recent sprints.** With `--recent N`, every forecast in every command draws from just the last N
@@ -222,7 +223,9 @@ for every input on which the command finishes:
   only the days outside breaks. It has no date only if that day is past the year 9999.
 - **Promises.** The promised sprint is the earliest that reaches the level, and there's none just
   when no sprint in the horizon does. A higher level never gets an earlier sprint. No promised date
-  is inside a break or a freeze that its forecast knew of.
+  is inside a break or a freeze that its forecast knew of. A longer horizon never changes a promise
+  that a shorter one made, or its chance. `forecast` stops short of the horizon only for a milestone
+  that has all of its promises, so a `no promise` row has the chance at the full horizon.
 - **Rows.** `forecast` has one row for each milestone and level, whose sprint, date and chance are
   all the promised sprint's. A row of `chances` has its own sprint's date and chances, and is marked
   `freeze` just when that date is inside one.
@@ -249,8 +252,10 @@ These are only tested:
 - Which spellings count as one name, which cells count as blank, and noticing repeated headings and
   ditto marks.
 - That a valid file is accepted. The proofs cover only the files that are.
-- That a report uses the files and options that you gave, such as the calendar, the horizon and the
+- That a report uses the files and options that you gave, such as the calendars, the horizon and the
   levels, and prints every row that was worked out, with the levels in order.
+- That splitting a calendar among files changes no report, and that `forecast` counts no further than
+  its last promise.
 - Refusing a bad option, or a horizon that runs past the year 9999, before the work starts.
 - The values of *Error* and *Mean error*. All that's proved is that there's one error to average for
   each forecast with a known outcome.

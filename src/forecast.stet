@@ -213,6 +213,19 @@ pub spec fn is_true_of(future: FutureSprint, outlook: Forecast) -> Bool {
     and future.chance.possible.value() == possible_futures(history, future.ahead)
 }
 
+// A longer horizon never changes a promise that a shorter one made, or its chance.
+pub proof fn longer_horizon_keeps_promise(shorter: Forecast, longer: Forecast, level: Confidence) {
+  require shorter.history == longer.history, shorter.milestone == longer.milestone
+  require shorter.chances.size <= longer.chances.size
+  claim if shorter.promise(level) returns some(made) {
+    longer.promise(level) returns some(kept)
+      and kept.ahead == made.ahead
+      and kept.date == made.date
+      and kept.chance.favorable.value() == made.chance.favorable.value()
+      and kept.chance.possible.value() == made.chance.possible.value()
+  }
+}
+
 // Freezes can't make more work likelier.
 pub proof fn more_work_is_never_likelier(history: History, less: Int, more: Int, ahead: Int) {
   require less <= more

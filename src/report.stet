@@ -3,7 +3,7 @@ import unicode { Align, format_table }
 import ./backtest { JudgedPromise, Replay }
 import ./calendar { Calendar }
 import ./chance { Confidence }
-import ./forecast { Forecast }
+import ./forecast { Forecast, goes_far_enough }
 import ./history { History, is_frozen }
 import ./odds { Horizon }
 import ./score
@@ -14,6 +14,11 @@ pub fn dates(
   levels: [Confidence],
   horizon: Horizon,
 ) -> Text {
+  // A row says `no promise` only if the whole horizon was counted, so its chance is the horizon's.
+  proved require every outlook in forecasts {
+    every level in levels { goes_far_enough(outlook, level, horizon) }
+  }
+
   titles: List<Text> = ["Milestone", "Items", "Confidence", "Sprints", "Date", "Chance"]
   rows = [titles] + date_rows(forecasts, levels)
   heading(history, horizon) + format_table(rows, [:left, :right, :right, :right, :left, :right])

@@ -79,6 +79,7 @@ Rules 2 and 4 hold with any calendar, and for whichever sprints are drawn from.
 - A `no promise` row of a forecast shows the chance at the horizon.
 - A chance that's above 0 but below 0.01% is shown as `<0.01%`.
 - A cell that looks blank is blank.
+- In the rule on ditto marks, a line break is a CR, an LF or both, and a cell isn't trimmed first.
 - If the last item names no milestone, the end of the backlog is forecast as `(whole backlog)`.
 - Items may share a name, but it can't be blank.
 - A past milestone needs at least one item left, and is listed only once for each `as_of`. Its

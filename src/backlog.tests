@@ -1,7 +1,7 @@
-import ./helpers { Spelling, spelled }
+import ./helpers { Spelling, backlog_header, spelled }
 
 fn milestones(rows: Str) -> Text {
-  found = parse("item,milestone\n{rows}") catch e { return e.message }
+  found = parse("{backlog_header}{rows}") catch e { return e.message }
   found.map(milestone => "{milestone.name}={milestone.items_left}").join(" ")
 }
 

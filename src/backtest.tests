@@ -1,9 +1,11 @@
 import ./backlog { Milestone }
-import ./helpers { ShortHistory, calendar_of, chance_of, count_by_listing, day, draws }
+import ./helpers {
+  ShortHistory, calendar_of, chance_of, count_by_listing, day, draws, sprints_header,
+}
 
 // The sprints last a day each, and the first ends on January 1.
 fn daily(results: [(u32, u32)], recent: history.Recent? = none) -> History {
-  var text = "ended,finished,added\n"
+  var text = "{sprints_header}"
   for i, (finished, added) in results { text.add("{january(i + 1)},{finished},{added}\n") }
   history.parse(text, 1, recent: recent)
 }
@@ -95,7 +97,7 @@ test "an uncertain forecast's error adds up the squared gaps" {
 // The team stopped on January 3 and 4, and so reached this milestone on the 5th and not the 3rd.
 fn interrupted(announced: Int) -> Replay {
   sprints = history.parse(
-    "ended,finished,added\n2026-01-01,1,0\n2026-01-02,1,0\n2026-01-05,1,0",
+    "{sprints_header}2026-01-01,1,0\n2026-01-02,1,0\n2026-01-05,1,0",
     none,
     calendar_of("break,2026-01-03,2026-01-04,{january(announced)}"),
   )
@@ -116,7 +118,7 @@ test "a break that was announced later doesn't excuse a missed promise" {
 
 test "an open milestone is judged at every expected end that has passed, despite a later break" {
   sprints = history.parse(
-    "ended,finished,added\n2026-01-01,1,0\n2026-01-03,0,0",
+    "{sprints_header}2026-01-01,1,0\n2026-01-03,0,0",
     none,
     calendar_of("break,2026-01-02,2026-01-02,"),
   )
@@ -129,7 +131,7 @@ test "an open milestone is judged at every expected end that has passed, despite
 
 test "a sprint's length is known from the start, even if a later break is in the only gap" {
   sprints = history.parse(
-    "ended,finished,added\n2026-01-01,1,0\n2026-01-29,1,0",
+    "{sprints_header}2026-01-01,1,0\n2026-01-29,1,0",
     none,
     calendar_of("break,2026-01-05,2026-01-18,"),
   )

@@ -1,5 +1,5 @@
 import ./calendar { Calendar }
-import ./helpers { ShortHistory, calendar_of, chance_of, day }
+import ./helpers { ShortHistory, calendar_of, chance_of, day, sprints_header }
 
 // Each sprint is a coin toss between clearing the backlog and leaving it.
 fn coin_toss(
@@ -7,8 +7,7 @@ fn coin_toss(
   horizon: Horizon,
   calendar: Calendar = Calendar.empty(),
 ) -> Forecast {
-  past =
-    history.parse("ended,finished,added\n{last_days.0},1,0\n{last_days.1},0,0\n", none, calendar)
+  past = history.parse("{sprints_header}{last_days.0},1,0\n{last_days.1},0,0\n", none, calendar)
   for_milestones(past, [Milestone { name: "M", items_left: 1 }], horizon)[0]
 }
 
@@ -53,7 +52,7 @@ test "nothing is promised if a freeze outlasts the horizon" {
 
 // The sprints last a day, and the last ends on January 9.
 fn daily_history(past: ShortHistory, calendar: Calendar = Calendar.empty()) -> History {
-  var text = "ended,finished,added\n"
+  var text = "{sprints_header}"
   for i, (finished, added) in past {
     text.add("2027-01-0{10 - past.size + i},{finished},{added}\n")
   }
@@ -95,7 +94,7 @@ test "a chance that only comes ever closer to the level is counted to the horizo
 test "a chance that's a hair below the level waits for just one sprint more" {
   // Half of the 41-sprint futures have 21 fast sprints, but a few of those are an item short.
   rows = "2027-01-01,0,0\n2027-01-02,1,0\n2027-01-03,100,0\n2027-01-04,101,0\n"
-  past = history.parse("ended,finished,added\n{rows}", none)
+  past = history.parse("{sprints_header}{rows}", none)
   outlook = until_promised(past, [Milestone { name: "M", items_left: 2101 }], [50], 9999)[0]
   expect outlook.chances.size == 42
   expect outlook.promise(50)?.ahead == 42

@@ -12,6 +12,9 @@ pub fn sprint(finished: u32, added: u32) -> Sprint { Sprint { finished, added } 
 
 pub fn day(text: Str) -> Date { Date.parse(text) else panic("the test gave a date") }
 
+pub const sprints_header = "ended,finished,added\n"
+pub const backlog_header = "item,milestone\n"
+pub const past_header = "milestone,as_of,items_left,reached\n"
 pub const calendar_header = "kind,from,to,announced\n"
 
 pub fn calendar_of(rows: Str) -> Calendar { calendar.parse("{calendar_header}{rows}") }

@@ -1,15 +1,16 @@
 // These tests run the real main on a simulated machine.
 import server/scenarios { CommandResult, run_command, start_command, write_file }
 import ./helpers {
-  ShortHistory, ShortHorizon, calendar_header, count_by_listing, ditto_problem, draws,
+  ShortHistory, ShortHorizon, backlog_header, calendar_header, count_by_listing, ditto_problem,
+  draws, past_header, sprints_header,
 }
 import ./plain_model { Hundredths, Record, Team, two_places }
 
 // Each sprint is a coin toss between a gain of 2 items and none, so the odds can be checked by
 // hand.
-const coin_sprints = "ended,finished,added\n2026-01-09,3,1\n2026-01-23,4,4\n"
-const small_backlog = "item,milestone\na,\nb,Pilot\nc,\n"
-const small_past = "milestone,as_of,items_left,reached\nA,2026-01-09,2,2026-01-20\n"
+const coin_sprints = "{sprints_header}2026-01-09,3,1\n2026-01-23,4,4\n"
+const small_backlog = "{backlog_header}a,\nb,Pilot\nc,\n"
+const small_past = "{past_header}A,2026-01-09,2,2026-01-20\n"
 
 const small_calendar =
   "{calendar_header}break,2026-01-26,2026-02-01,2026-01-05\nfreeze,2026-02-27,2026-03-01,\n"
@@ -48,7 +49,7 @@ test "forecast prints a date at each level, unless the horizon is too short" wit
 
 test "chosen levels replace the usual ones, and are each shown once, in order" with scenarios {
   with_tool(() => {
-    write_file("backlog", "item,milestone\na,Pilot\n")
+    write_file("backlog", "{backlog_header}a,Pilot\n")
     expect run_command("forecast sprints backlog -c 100 -c 87.5 -c 87.51 -c 100") == printed("""
       History: 2 sprints of 14 days, to 2026-01-23
       Horizon: 26 sprints, to 2027-01-22
@@ -87,11 +88,8 @@ test "chances prints every sprint, as percentages or as fractions" with scenario
 
 test "a huge gain and a huge loss are forecast like any others" with scenarios {
   with_tool(() => {
-    write_file(
-      "sprints",
-      "ended,finished,added\n2026-11-20,4000000000,0\n2026-12-04,0,4000000000\n",
-    )
-    write_file("backlog", "item,milestone\na,\nb,Pilot\n")
+    write_file("sprints", "{sprints_header}2026-11-20,4000000000,0\n2026-12-04,0,4000000000\n")
+    write_file("backlog", "{backlog_header}a,\nb,Pilot\n")
     expect run_command("forecast sprints backlog -c 50 -c 80 -c 85") == printed("""
       History: 2 sprints of 14 days, to 2026-12-04
       Horizon: 26 sprints, to 2027-12-03
@@ -125,19 +123,17 @@ test "the printed promise matches a list of every future" (
   level: WholePercent,
   horizon: ShortHorizon,
 ) with scenarios {
-  var sprints = "ended,finished,added\n"
+  var sprints = "{sprints_header}"
   for i, (finished, added) in past { sprints.add("2026-01-0{i + 1},{finished},{added}\n") }
 
   with_tool(() => {
     write_file("sprints", sprints)
-    write_file("backlog", "item,milestone\n" + "a,M\n".repeat(items))
+    write_file("backlog", backlog_header + "a,M\n".repeat(items))
     ran = run_command("forecast sprints backlog -c {level} --horizon {horizon} --sprint-days 1")
     expect ran.stdout.lines()[4].words().list()[..6].join(" ")
       == "M {items} {level}% {model_promise(past, items, level, horizon)}"
   })
 }
-
-const past_header = "milestone,as_of,items_left,reached\n"
 
 test "check judges each promise by the history of its day" with scenarios {
   with_tool(() => {
@@ -188,8 +184,7 @@ test "one forecast can be due at 50% and not due at 85%" with scenarios {
   with_tool(() => {
     write_file(
       "sprints",
-      """
-        ended,finished,added
+      sprints_header + """
         2026-07-31,7,2
         2026-08-14,5,4
         2026-08-28,9,3
@@ -206,8 +201,7 @@ test "one forecast can be due at 50% and not due at 85%" with scenarios {
     )
     write_file(
       "past",
-      """
-        milestone,as_of,items_left,reached
+      past_header + """
         Sign-in,2026-08-28,12,2026-10-23
         Balances,2026-10-09,11,2026-12-04
         Statements,2026-11-06,13,2026-12-18
@@ -237,8 +231,7 @@ test "milestones that were reached early don't lift the share kept" with scenari
   with_tool(() => {
     write_file(
       "sprints",
-      """
-        ended,finished,added
+      sprints_header + """
         2026-01-09,3,1
         2026-01-23,1,1
         2026-02-06,9,0
@@ -247,8 +240,7 @@ test "milestones that were reached early don't lift the share kept" with scenari
     )
     write_file(
       "past",
-      """
-        milestone,as_of,items_left,reached
+      past_header + """
         Login,2026-01-09,2,2026-02-06
         Cards,2026-01-09,8,2026-02-06
         Loans,2026-01-09,12,2026-02-18
@@ -277,8 +269,7 @@ test "a promise is due on the last listed sprint's last day" with scenarios {
   with_tool(() => {
     write_file(
       "sprints",
-      """
-        ended,finished,added
+      sprints_header + """
         2026-01-09,3,1
         2026-01-23,3,1
         2026-02-06,2,1
@@ -286,8 +277,7 @@ test "a promise is due on the last listed sprint's last day" with scenarios {
     )
     write_file(
       "past",
-      """
-        milestone,as_of,items_left,reached
+      past_header + """
         Login,2026-01-09,3,2026-02-06
         Cards,2026-01-09,4,
         Loans,2026-01-09,5,
@@ -314,16 +304,14 @@ test "there's no share kept while no promise is due" with scenarios {
   with_tool(() => {
     write_file(
       "sprints",
-      """
-        ended,finished,added
+      sprints_header + """
         2026-01-09,3,1
         2026-01-23,6,1
         """,
     )
     write_file(
       "past",
-      """
-        milestone,as_of,items_left,reached
+      past_header + """
         Login,2026-01-09,5,2026-01-23
         Cards,2026-01-09,6,
         """,
@@ -348,8 +336,7 @@ test "promises with one date come due together, reached or not" with scenarios {
   with_tool(() => {
     write_file(
       "sprints",
-      """
-        ended,finished,added
+      sprints_header + """
         2026-01-09,3,1
         2026-01-23,6,1
         2026-02-06,2,2
@@ -358,8 +345,7 @@ test "promises with one date come due together, reached or not" with scenarios {
     )
     write_file(
       "past",
-      """
-        milestone,as_of,items_left,reached
+      past_header + """
         Login,2026-01-09,5,2026-01-23
         Cards,2026-01-09,6,
         """,
@@ -384,8 +370,7 @@ test "each level is judged by its own date, if it has one" with scenarios {
   with_tool(() => {
     write_file(
       "sprints",
-      """
-        ended,finished,added
+      sprints_header + """
         2026-01-09,5,1
         2026-01-23,2,2
         2026-02-06,6,2
@@ -394,8 +379,7 @@ test "each level is judged by its own date, if it has one" with scenarios {
     )
     write_file(
       "past",
-      """
-        milestone,as_of,items_left,reached
+      past_header + """
         Login,2026-01-23,4,2026-02-04
         """,
     )
@@ -456,7 +440,7 @@ test "a break that no past forecast knew of can't get its horizon refused" with 
 
 test "check refuses a horizon that runs past the year 9999 from the last sprint" with scenarios {
   with_tool(() => {
-    write_file("sprints", "ended,finished,added\n9999-12-30,1,0\n9999-12-31,1,0\n")
+    write_file("sprints", "{sprints_header}9999-12-30,1,0\n9999-12-31,1,0\n")
     write_file("past", "{past_header}A,9999-12-30,1,\n")
     expect run_command("check sprints past --horizon 1")
       == refused("the horizon runs past the year 9999")
@@ -467,8 +451,7 @@ test "promises move past a break, and wait for a freeze to end" with scenarios {
   with_tool(() => {
     write_file(
       "sprints",
-      """
-        ended,finished,added
+      sprints_header + """
         2026-07-31,7,2
         2026-08-14,5,4
         2026-08-28,9,3
@@ -485,8 +468,7 @@ test "promises move past a break, and wait for a freeze to end" with scenarios {
     )
     write_file(
       "backlog",
-      """
-        item,milestone
+      backlog_header + """
         Add a payee,
         Check a payee's name,
         Edit a payee,
@@ -515,8 +497,7 @@ test "promises move past a break, and wait for a freeze to end" with scenarios {
     )
     write_file(
       "calendar",
-      """
-        kind,from,to,announced
+      calendar_header + """
         break,2027-02-06,2027-02-19,2026-11-02
         freeze,2027-03-22,2027-04-11,2027-01-05
         """,
@@ -544,16 +525,14 @@ test "a freeze may hold the first sprint and the horizon's last" with scenarios 
   with_tool(() => {
     write_file(
       "sprints",
-      """
-        ended,finished,added
+      sprints_header + """
         2026-10-09,3,1
         2026-10-23,1,2
         """,
     )
     write_file(
       "backlog",
-      """
-        item,milestone
+      backlog_header + """
         Item 1,
         Item 2,Pilot
         Item 3,
@@ -562,8 +541,7 @@ test "a freeze may hold the first sprint and the horizon's last" with scenarios 
     )
     write_file(
       "calendar",
-      """
-        kind,from,to,announced
+      calendar_header + """
         freeze,2026-11-06,2026-11-20,
         Freeze,2026-12-05,2026-12-31,
         freeze,2027-01-15,2027-01-15,
@@ -604,8 +582,7 @@ test "breaks may overlap, and may fall between past sprints" with scenarios {
   with_tool(() => {
     write_file(
       "sprints",
-      """
-        ended,finished,added
+      sprints_header + """
         2026-12-11,3,1
         2027-01-08,2,1
         2027-01-22,4,1
@@ -613,8 +590,7 @@ test "breaks may overlap, and may fall between past sprints" with scenarios {
     )
     write_file(
       "backlog",
-      """
-        item,milestone
+      backlog_header + """
         Item 1,
         Item 2,
         Item 3,
@@ -625,8 +601,7 @@ test "breaks may overlap, and may fall between past sprints" with scenarios {
     )
     write_file(
       "calendar",
-      """
-        kind,from,to,announced
+      calendar_header + """
         break,2027-02-27,2027-03-08,
         break,2026-12-21,2027-01-03,2026-09-01
         break,2027-02-05,2027-02-11,
@@ -652,8 +627,7 @@ test "check uses the calendar that each forecast knew" with scenarios {
   with_tool(() => {
     write_file(
       "sprints",
-      """
-        ended,finished,added
+      sprints_header + """
         2026-05-08,3,1
         2026-05-22,5,1
         2026-06-05,4,2
@@ -665,8 +639,7 @@ test "check uses the calendar that each forecast knew" with scenarios {
     )
     write_file(
       "past",
-      """
-        milestone,as_of,items_left,reached
+      past_header + """
         Cards,2026-05-22,8,2026-07-17
         Cards,2026-06-05,6,2026-07-17
         Alerts,2026-07-17,2,2026-07-30
@@ -675,8 +648,7 @@ test "check uses the calendar that each forecast knew" with scenarios {
     )
     write_file(
       "calendar",
-      """
-        kind,from,to,announced
+      calendar_header + """
         break,2026-06-20,2026-07-03,2026-06-05
         freeze,2026-07-18,2026-08-02,
         freeze,2026-08-10,2026-08-21,2026-07-01
@@ -705,9 +677,9 @@ test "check uses the calendar that each forecast knew" with scenarios {
 
 test "a sprint that ends inside a break is refused" with scenarios {
   with_tool(() => {
-    write_file("sprints", "ended,finished,added\n2026-11-27,3,1\n2026-12-11,2,1\n2027-01-01,4,1\n")
-    write_file("backlog", "item,milestone\nItem 1,\nItem 2,Launch\n")
-    write_file("calendar", "kind,from,to,announced\nbreak,2026-12-26,2027-01-01,\n")
+    write_file("sprints", "{sprints_header}2026-11-27,3,1\n2026-12-11,2,1\n2027-01-01,4,1\n")
+    write_file("backlog", "{backlog_header}Item 1,\nItem 2,Launch\n")
+    write_file("calendar", "{calendar_header}break,2026-12-26,2027-01-01,\n")
     expect run_command("forecast sprints backlog --calendar calendar")
       == refused("sprints: line 4: this sprint ends inside a break")
   })
@@ -715,9 +687,9 @@ test "a sprint that ends inside a break is refused" with scenarios {
 
 test "a break that didn't move the sprint ends is refused" with scenarios {
   with_tool(() => {
-    write_file("sprints", "ended,finished,added\n2026-11-27,3,1\n2026-12-11,2,1\n2026-12-25,4,1\n")
-    write_file("backlog", "item,milestone\nItem 1,\nItem 2,Launch\n")
-    write_file("calendar", "kind,from,to,announced\nbreak,2026-12-14,2026-12-20,\n")
+    write_file("sprints", "{sprints_header}2026-11-27,3,1\n2026-12-11,2,1\n2026-12-25,4,1\n")
+    write_file("backlog", "{backlog_header}Item 1,\nItem 2,Launch\n")
+    write_file("calendar", "{calendar_header}break,2026-12-14,2026-12-20,\n")
     expect run_command("forecast sprints backlog --calendar calendar")
       == refused("sprints: line 4: this is a 7-day sprint, but 14-day sprints were expected")
   })
@@ -725,17 +697,16 @@ test "a break that didn't move the sprint ends is refused" with scenarios {
 
 test "a freeze that was announced after it began is refused" with scenarios {
   with_tool(() => {
-    write_file("sprints", "ended,finished,added\n2026-11-27,3,1\n2026-12-11,2,1\n")
-    write_file("backlog", "item,milestone\nItem 1,\nItem 2,Launch\n")
-    write_file("calendar", "kind,from,to,announced\nfreeze,2026-12-14,2027-01-03,2026-12-15\n")
+    write_file("sprints", "{sprints_header}2026-11-27,3,1\n2026-12-11,2,1\n")
+    write_file("backlog", "{backlog_header}Item 1,\nItem 2,Launch\n")
+    write_file("calendar", "{calendar_header}freeze,2026-12-14,2027-01-03,2026-12-15\n")
     expect run_command("forecast sprints backlog --calendar calendar")
       == refused("calendar: line 2: announced can't be after from")
   })
 }
 
 // This team shrank after its fourth sprint.
-const shrunk_sprints = """
-  ended,finished,added
+const shrunk_sprints = sprints_header + """
   2026-09-25,12,2
   2026-10-09,11,1
   2026-10-23,13,3
@@ -746,16 +717,14 @@ const shrunk_sprints = """
   2027-01-01,5,1
   """
 
-const four_sprints = """
-  ended,finished,added
+const four_sprints = sprints_header + """
   2026-11-20,9,0
   2026-12-04,3,1
   2026-12-18,1,2
   2027-01-01,4,0
   """
 
-const fourteen_items = """
-  item,milestone
+const fourteen_items = backlog_header + """
   Item 1,
   Item 2,
   Item 3,
@@ -772,8 +741,7 @@ const fourteen_items = """
   Item 14,Launch
   """
 
-const four_items = """
-  item,milestone
+const four_items = backlog_header + """
   Item 1,
   Item 2,Pilot
   Item 3,
@@ -837,8 +805,7 @@ test "--recent counts sprints, and not the time that a break took" with scenario
   with_tool(() => {
     write_file(
       "sprints",
-      """
-        ended,finished,added
+      sprints_header + """
         2026-11-20,9,0
         2026-12-04,8,1
         2026-12-18,2,1
@@ -848,8 +815,7 @@ test "--recent counts sprints, and not the time that a break took" with scenario
     write_file("backlog", four_items)
     write_file(
       "calendar",
-      """
-        kind,from,to,announced
+      calendar_header + """
         break,2026-12-21,2027-01-03,
         freeze,2027-02-08,2027-02-14,2027-01-04
         """,
@@ -873,7 +839,7 @@ test "--recent counts sprints, and not the time that a break took" with scenario
 test "check counts the sprints that were drawn from" with scenarios {
   with_tool(() => {
     write_file("sprints", shrunk_sprints)
-    write_file("past", "milestone,as_of,items_left,reached\nLaunch,2027-01-01,14,\n")
+    write_file("past", "{past_header}Launch,2027-01-01,14,\n")
     expect run_command("check sprints past --recent 4 -c 85") == printed("""
       History: 8 sprints of 14 days, to 2027-01-01
       Drawn from: the last 4 sprints
@@ -893,7 +859,7 @@ test "check counts the sprints that were drawn from" with scenarios {
 test "--recent may be more than the sprints listed" with scenarios {
   with_tool(() => {
     write_file("sprints", four_sprints)
-    write_file("past", "milestone,as_of,items_left,reached\nSign-in,2026-12-04,3,2027-01-01\n")
+    write_file("past", "{past_header}Sign-in,2026-12-04,3,2027-01-01\n")
     expect run_command("check sprints past --recent 10 -c 50 -c 95") == printed("""
       History: 4 sprints of 14 days, to 2027-01-01
       Drawn from: the last 4 sprints
@@ -1003,8 +969,7 @@ test "each calendar has its own headings, and a row that's in two counts twice" 
   with_samples(() => {
     write_file(
       "bank",
-      """
-        kind,from,to,announced
+      calendar_header + """
         freeze,2026-10-05,2026-10-11,2026-08-01
         freeze,2026-11-16,2026-11-22,2026-10-20
         """,
@@ -1090,8 +1055,7 @@ test "dashes, apostrophes and a Turkish i don't split a milestone" with scenario
   with_samples(() => {
     write_file(
       "backlog",
-      """
-        item,milestone
+      backlog_header + """
         Item 1,Go\u{2011}live
         Item 2,Phase 1 - pilot
         Item 3,Teller\u{2019}s desk
@@ -1156,7 +1120,7 @@ test "a generous horizon doesn't slow a forecast" with scenarios {
 }
 
 test "nor does it when the history has two huge counts" with scenarios {
-  var sprints = "ended,finished,added\n"
+  var sprints = "{sprints_header}"
   for i in 0..260 {
     ended = helpers.day("2017-01-06").plus_days(14 * i) else panic("it's within ten years")
     finished = if i == 20 { 15_000 } else { 7 * i % 41 }
@@ -1225,7 +1189,7 @@ test "forecast and chances print what the plain model does" (
   levels: ChosenLevels,
 ) with scenarios {
   team = with_and_without_recent(with_and_without_calendar(drawn))
-  var items = "item,milestone\n", milestones = List<(Text, Int)>()
+  var items = "{backlog_header}", milestones = List<(Text, Int)>()
   for i, count in stages {
     items.add("a,\n".repeat(count - 1) + "a,M{i}\n")
     milestones.push(("M{i}", stages[..i + 1].sum(size => Int(size))))

@@ -1,11 +1,10 @@
-import ./helpers { Spelling, day, spelled }
+import ./helpers { Spelling, day, past_header, spelled, sprints_header }
 
 const later_sprints = "2026-02-06,3,1\n2026-02-20,3,1\n"
 
 fn read_rows(rows: Str, more_sprints: Str = "") -> List<PastMilestone> {
-  sprints =
-    history.parse("ended,finished,added\n2026-01-09,3,1\n2026-01-23,4,4\n{more_sprints}", none)
-  parse("milestone,as_of,items_left,reached\n{rows}", sprints)
+  sprints = history.parse("{sprints_header}2026-01-09,3,1\n2026-01-23,4,4\n{more_sprints}", none)
+  parse("{past_header}{rows}", sprints)
 }
 
 fn problem(rows: Str, more_sprints: Str = "") -> Text {

@@ -1,6 +1,8 @@
 // A slow version of all three reports, written from README.md. It lists every future, and walks
 // the calendar a day at a time. It returns lines of words, and leaves out the tables' padding.
-import ./helpers { ShortHistory, ShortHorizon, count_by_listing, draws }
+import ./helpers {
+  ShortHistory, ShortHorizon, calendar_header, count_by_listing, draws, sprints_header,
+}
 import ./odds { Sprint }
 
 // These are shortly before a new year, a leap day, and a century that has none.
@@ -95,7 +97,7 @@ fn Team.after_sprint(self, number: Int) -> Team {
 }
 
 pub fn Team.calendar_file(self, rows: [CalendarRow]) -> Text {
-  var text = "kind,from,to,announced\n"
+  var text = "{calendar_header}"
   for row in rows {
     kind = if row.is_break { "break" } else { "freeze" }
     announced = row.notice.map(_ => @date(@announced(row))) else ""
@@ -106,7 +108,7 @@ pub fn Team.calendar_file(self, rows: [CalendarRow]) -> Text {
 }
 
 pub fn Team.sprints_file(self) -> Text {
-  var text = "ended,finished,added\n"
+  var text = "{sprints_header}"
   for i, (finished, added) in @past { text.add("{@date(@end_of(i + 1))},{finished},{added}\n") }
   text
 }

@@ -1,8 +1,7 @@
 // These tests run the real main on a simulated machine.
 import server/scenarios { CommandResult, run_command, start_command, write_file }
 import ./helpers {
-  ShortHistory, ShortHorizon, backlog_header, calendar_header, count_by_listing, ditto_problem,
-  draws, past_header, sprints_header,
+  ShortHorizon, backlog_header, calendar_header, ditto_problem, past_header, sprints_header,
 }
 import ./plain_model { Hundredths, Record, Team, two_places }
 
@@ -104,36 +103,6 @@ test "a huge gain and a huge loss are forecast like any others" with scenarios {
 
 type ItemCount = Int where 1 <= it <= 8
 type WholePercent = Int where 1 <= it <= 100
-
-// The sprints last a day, and start on January 1, so that a sprint's number gives its date.
-fn model_promise(past: ShortHistory, items: Int, level: Int, horizon: Int) -> Text {
-  for ahead in 1..=horizon {
-    units = count_by_listing(draws(past), items, ahead) * 10_000 / past.size.pow(ahead)
-    if count_by_listing(draws(past), items, ahead) * 100 >= level * past.size.pow(ahead) {
-      return "{ahead} 2026-01-0{past.size + ahead} {units / 100}.{(units % 100).zero_pad(2)}%"
-    }
-  }
-
-  "- no promise"
-}
-
-test "the printed promise matches a list of every future" (
-  past: ShortHistory,
-  items: ItemCount,
-  level: WholePercent,
-  horizon: ShortHorizon,
-) with scenarios {
-  var sprints = "{sprints_header}"
-  for i, (finished, added) in past { sprints.add("2026-01-0{i + 1},{finished},{added}\n") }
-
-  with_tool(() => {
-    write_file("sprints", sprints)
-    write_file("backlog", backlog_header + "a,M\n".repeat(items))
-    ran = run_command("forecast sprints backlog -c {level} --horizon {horizon} --sprint-days 1")
-    expect ran.stdout.lines()[4].words().list()[..6].join(" ")
-      == "M {items} {level}% {model_promise(past, items, level, horizon)}"
-  })
-}
 
 test "check judges each promise by the history of its day" with scenarios {
   with_tool(() => {
@@ -1202,6 +1171,21 @@ test "forecast and chances print what the plain model does" (
     expect words_printed(team, "chances sprints backlog", []) == team.chances(milestones, false)
     expect words_printed(team, "chances sprints backlog --exact", [])
       == team.chances(milestones, true)
+  })
+}
+
+// A short history's chances often equal a whole percent, and seldom any other level.
+test "forecast breaks a tie with a whole-percent level as the plain model does" (
+  drawn: Team,
+  items: ItemCount,
+  percent: WholePercent,
+) with scenarios {
+  team = with_and_without_recent(with_and_without_calendar(drawn))
+  levels: List<Hundredths> = [100 * percent]
+  with_tool(() => {
+    write_file("backlog", backlog_header + "a,M\n".repeat(items))
+    expect words_printed(team, "forecast sprints backlog --sprint-days {team.sprint_days}", levels)
+      == team.forecast([("M", items)], levels)
   })
 }
 

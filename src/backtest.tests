@@ -1,16 +1,8 @@
 import ./backlog { Milestone }
 import ./helpers {
-  ShortHistory, calendar_of, chance_of, count_by_listing, day, draws, sprints_header,
+  ShortHistory, calendar_of, chance_of, count_by_listing, daily_history, draws, january, sprint,
+  sprints_header,
 }
-
-// The sprints last a day each, and the first ends on January 1.
-fn daily(results: [(u32, u32)], recent: history.Recent? = none) -> History {
-  var text = "{sprints_header}"
-  for i, (finished, added) in results { text.add("{january(i + 1)},{finished},{added}\n") }
-  history.parse(text, 1, recent: recent)
-}
-
-fn january(number: Int) -> Date { day("2026-01-{number.zero_pad(2)}") }
 
 fn milestone(as_of: Int, items_left: Size, reached: Int?) -> PastMilestone {
   PastMilestone {
@@ -24,7 +16,7 @@ test "a replay draws from the sprints up to its day, and no others" (
   earlier: ShortHistory,
   later: ShortHistory,
 ) {
-  sprints = daily((earlier + later).map(pair => (u32(pair.0), u32(pair.1))))
+  sprints = daily_history(draws(earlier) + draws(later))
   replayed = replay(sprints, milestone(earlier.size, 4, none), 3)
   expect replayed.outlook.history.last_end() == january(earlier.size)
   for ahead in 1..=3 {
@@ -38,8 +30,8 @@ test "a replay draws from the sprints that were recent on its day, and no others
   recent: ShortHistory,
   later: ShortHistory,
 ) {
-  results = (older + recent + later).map(pair => (u32(pair.0), u32(pair.1)))
-  replayed = replay(daily(results, recent.size), milestone(older.size + recent.size, 4, none), 3)
+  sprints = daily_history(draws(older) + draws(recent) + draws(later), recent: recent.size)
+  replayed = replay(sprints, milestone(older.size + recent.size, 4, none), 3)
   for ahead in 1..=3 {
     expect replayed.outlook.chances[ahead - 1]
       == chance_of(u64(count_by_listing(draws(recent), 4, ahead)), u64(recent.size.pow(ahead)))
@@ -48,7 +40,7 @@ test "a replay draws from the sprints that were recent on its day, and no others
 
 // On January 1, this forecast is certain of January 4. The history goes on until `today`.
 fn certain(today: Size, reached: Int?, horizon: Horizon = 10) -> Replay {
-  replay(daily(List.filled(today, (u32(2), u32(1)))), milestone(1, 3, reached), horizon)
+  replay(daily_history(List.filled(today, sprint(2, 1))), milestone(1, 3, reached), horizon)
 }
 
 fn verdict_on(today: Size, reached: Int?) -> Verdict? { certain(today, reached).judge(85)?.verdict }
@@ -90,7 +82,8 @@ test "an open milestone's error covers only the sprints that have ended" {
 
 test "an uncertain forecast's error adds up the squared gaps" {
   // The chances are 1/2, 3/4 and 7/8, and the outcomes are 0, 1 and 1.
-  replayed = replay(daily([(1, 0), (0, 0), (0, 0), (1, 0)]), milestone(2, 1, 4), 3)
+  sprints = daily_history([sprint(1, 0), sprint(0, 0), sprint(0, 0), sprint(1, 0)])
+  replayed = replay(sprints, milestone(2, 1, 4), 3)
   expect replayed.error() == 1.0 / 4.0 + 1.0 / 16.0 + 1.0 / 64.0
 }
 

@@ -1,5 +1,7 @@
 import ./calendar { Calendar }
-import ./helpers { ShortHistory, calendar_of, chance_of, day, sprints_header }
+import ./helpers {
+  ShortHistory, calendar_of, chance_of, daily_history, day, draws, january, sprint, sprints_header,
+}
 
 // Each sprint is a coin toss between clearing the backlog and leaving it.
 fn coin_toss(
@@ -50,26 +52,17 @@ test "nothing is promised if a freeze outlasts the horizon" {
   expect coin_toss(("2027-01-01", "2027-01-15"), 26, endless).promise(0.01) is none
 }
 
-// The sprints last a day, and the last ends on January 9.
-fn daily_history(past: ShortHistory, calendar: Calendar = Calendar.empty()) -> History {
-  var text = "{sprints_header}"
-  for i, (finished, added) in past {
-    text.add("2027-01-0{10 - past.size + i},{finished},{added}\n")
-  }
-
-  history.parse(text, 1, calendar)
-}
-
 type Backlog = Int where 1 <= it <= 20
-type FreezeDay = Int where 10 <= it <= 31
+type SprintsAhead = Int where 1 <= it <= 22
 
 test "the counting stops at the last promise, or at the horizon if one is missing" (
   counts: ShortHistory,
   backlogs: [Backlog; 2],
-  freeze: (FreezeDay, FreezeDay),
+  freeze: (SprintsAhead, SprintsAhead),
 ) {
-  (from, to) = (min(freeze.0, freeze.1), max(freeze.0, freeze.1))
-  past = daily_history(counts, calendar_of("freeze,2027-01-{from},2027-01-{to},"))
+  from = january(counts.size + min(freeze.0, freeze.1))
+  to = january(counts.size + max(freeze.0, freeze.1))
+  past = daily_history(draws(counts), calendar_of("freeze,{from},{to},"))
   milestones = backlogs.map(items_left => Milestone { name: "M", items_left })
   usual: List<Confidence> = [25, 50, 75, 95, 100]
   levels = usual[..each(1..6)]
@@ -83,7 +76,7 @@ test "the counting stops at the last promise, or at the horizon if one is missin
 
 fn sprints_counted(counts: ShortHistory, level: Confidence, horizon: Horizon) -> Int {
   milestone = Milestone { name: "M", items_left: 1 }
-  until_promised(daily_history(counts), [milestone], [level], horizon)[0].chances.size
+  until_promised(daily_history(draws(counts)), [milestone], [level], horizon)[0].chances.size
 }
 
 test "a chance that only comes ever closer to the level is counted to the horizon" {
@@ -93,8 +86,7 @@ test "a chance that only comes ever closer to the level is counted to the horizo
 
 test "a chance that's a hair below the level waits for just one sprint more" {
   // Half of the 41-sprint futures have 21 fast sprints, but a few of those are an item short.
-  rows = "2027-01-01,0,0\n2027-01-02,1,0\n2027-01-03,100,0\n2027-01-04,101,0\n"
-  past = history.parse("{sprints_header}{rows}", none)
+  past = daily_history([sprint(0, 0), sprint(1, 0), sprint(100, 0), sprint(101, 0)])
   outlook = until_promised(past, [Milestone { name: "M", items_left: 2101 }], [50], 9999)[0]
   expect outlook.chances.size == 42
   expect outlook.promise(50)?.ahead == 42

@@ -2,6 +2,7 @@ import big { Nat }
 import time { Date }
 import ./calendar { Calendar }
 import ./chance { Chance }
+import ./history { History, Recent }
 import ./odds { Sprint }
 
 pub fn chance_of(favorable: u64, possible: u64) -> Chance {
@@ -12,12 +13,28 @@ pub fn sprint(finished: u32, added: u32) -> Sprint { Sprint { finished, added } 
 
 pub fn day(text: Str) -> Date { Date.parse(text) else panic("the test gave a date") }
 
+pub fn january(number: Int) -> Date { day("2026-01-{number.zero_pad(2)}") }
+
 pub const sprints_header = "ended,finished,added\n"
 pub const backlog_header = "item,milestone\n"
 pub const past_header = "milestone,as_of,items_left,reached\n"
 pub const calendar_header = "kind,from,to,announced\n"
 
 pub fn calendar_of(rows: Str) -> Calendar { calendar.parse("{calendar_header}{rows}") }
+
+// The sprints last a day each, so sprint N ends on `january(N)`.
+pub fn daily_history(
+  sprints: [Sprint],
+  calendar: Calendar = Calendar.empty(),
+  recent: Recent? = none,
+) -> History {
+  var rows = ""
+  for i, counts in sprints {
+    rows.add("{january(i + 1)},{counts.finished},{counts.added}\n")
+  }
+
+  history.parse(sprints_header + rows, 1, calendar, recent)
+}
 
 pub const ditto_problem = "a quote here may be a ditto mark, so write out what it stands for"
 

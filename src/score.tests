@@ -1,10 +1,9 @@
-import ./helpers { past_header, sprints_header }
-import ./history
+import ./helpers { daily_history, past_header, sprint }
 import ./past_milestones
 
 // Every sprint finishes one item, so each forecast is certain of one day for each item.
 fn replays_of(rows: Str) -> List<Replay> {
-  past = history.parse("{sprints_header}2026-01-01,1,0\n2026-01-02,1,0\n2026-01-03,1,0", none)
+  past = daily_history(List.filled(3, sprint(1, 0)))
   past_milestones.parse("{past_header}{rows}", past)
     .map(milestone => backtest.replay(past, milestone, 3))
 }

@@ -1088,7 +1088,8 @@ test "a generous horizon doesn't slow a forecast" with scenarios {
   })
 }
 
-test "nor does it when the history has two huge counts" with scenarios {
+test "a generous horizon doesn't slow a forecast from a history with two huge counts"
+    with scenarios {
   var sprints = "{sprints_header}"
   for i in 0..260 {
     ended = helpers.day("2017-01-06").plus_days(14 * i) else panic("it's within ten years")

@@ -46,7 +46,7 @@ test "a space that can't be told from another doesn't get a forecast counted twi
     == "line 3: this milestone is already listed as of 2026-01-09"
 }
 
-test "nor does another dash, apostrophe or i" {
+test "another dash, apostrophe or i doesn't get a forecast counted twice" {
   expect problem("Ann's go-live,2026-01-09,5,\nANN\u{2019}S GO\u{2011}L\u{130}VE,2026-01-09,5,")
     == "line 3: this milestone is already listed as of 2026-01-09"
 }

@@ -17,7 +17,7 @@ test "a blank row at the top doesn't hide the separator" {
   expect read_back("  \nday|size\n2026-01-09|8\n") == "2026-01-09=8"
 }
 
-test "nor does punctuation in the cells" {
+test "punctuation in the cells doesn't hide the separator" {
   expect read_back("day;size;Smith, J, Ltd, UK\n2026-01-09;8;a, b, c, d\n") == "2026-01-09=8"
 }
 

@@ -14,6 +14,11 @@ const small_past = "{past_header}A,2026-01-09,2,2026-01-20\n"
 const small_calendar =
   "{calendar_header}break,2026-01-26,2026-02-01,2026-01-05\nfreeze,2026-02-27,2026-03-01,\n"
 
+const sample_sprints: Str = embed "../examples/sprints.csv"
+const sample_backlog: Str = embed "../examples/backlog.csv"
+const sample_past: Str = embed "../examples/past.csv"
+const sample_calendar: Str = embed "../examples/calendar.csv"
+
 fn with_tool(scene: fn()) {
   scenarios.run(
     main,
@@ -21,6 +26,16 @@ fn with_tool(scene: fn()) {
     files: [("sprints", coin_sprints), ("backlog", small_backlog)],
     scene,
   )
+}
+
+fn with_samples(scene: fn()) {
+  with_tool(() => {
+    write_file("sprints", sample_sprints)
+    write_file("backlog", sample_backlog)
+    write_file("past", sample_past)
+    write_file("calendar", sample_calendar)
+    scene()
+  })
 }
 
 fn printed(lines: Str) -> CommandResult { CommandResult { stdout: "{lines}\n" } }
@@ -150,33 +165,7 @@ test "check gives no score before any outcome is known" with scenarios {
 }
 
 test "one forecast can be due at 50% and not due at 85%" with scenarios {
-  with_tool(() => {
-    write_file(
-      "sprints",
-      sprints_header + """
-        2026-07-31,7,2
-        2026-08-14,5,4
-        2026-08-28,9,3
-        2026-09-11,6,1
-        2026-09-25,4,6
-        2026-10-09,8,2
-        2026-10-23,7,3
-        2026-11-06,3,5
-        2026-11-20,10,4
-        2026-12-04,6,2
-        2026-12-18,8,5
-        2027-01-01,7,1
-        """,
-    )
-    write_file(
-      "past",
-      past_header + """
-        Sign-in,2026-08-28,12,2026-10-23
-        Balances,2026-10-09,11,2026-12-04
-        Statements,2026-11-06,13,2026-12-18
-        Staff pilot,2026-12-04,17,
-        """,
-    )
+  with_samples(() => {
     expect run_command("check sprints past -c 50 -c 85") == printed("""
       History: 12 sprints of 14 days, to 2027-01-01
       Horizon: 26 sprints from each forecast
@@ -417,60 +406,7 @@ test "check refuses a horizon that runs past the year 9999 from the last sprint"
 }
 
 test "promises move past a break, and wait for a freeze to end" with scenarios {
-  with_tool(() => {
-    write_file(
-      "sprints",
-      sprints_header + """
-        2026-07-31,7,2
-        2026-08-14,5,4
-        2026-08-28,9,3
-        2026-09-11,6,1
-        2026-09-25,4,6
-        2026-10-09,8,2
-        2026-10-23,7,3
-        2026-11-06,3,5
-        2026-11-20,10,4
-        2026-12-04,6,2
-        2026-12-18,8,5
-        2027-01-01,7,1
-        """,
-    )
-    write_file(
-      "backlog",
-      backlog_header + """
-        Add a payee,
-        Check a payee's name,
-        Edit a payee,
-        Enter a payment,
-        Confirm with a passcode,
-        Daily limits,
-        Payment receipt,
-        Staff feedback form,Staff pilot
-        Fraud screening,
-        Sanctions screening,
-        Hold a suspect payment,
-        Release a held payment,
-        Payment history,
-        Search payments,
-        Notifications,
-        Screen reader support,
-        Help pages,
-        Support console,Public launch
-        Schedule a payment,
-        Standing orders,
-        Cancel a standing order,
-        Split a bill,
-        Request money,
-        Export statements,
-        """,
-    )
-    write_file(
-      "calendar",
-      calendar_header + """
-        break,2027-02-06,2027-02-19,2026-11-02
-        freeze,2027-03-22,2027-04-11,2027-01-05
-        """,
-    )
+  with_samples(() => {
     expect run_command("forecast sprints backlog --calendar calendar") == printed("""
       History: 12 sprints of 14 days, to 2027-01-01
       Horizon: 26 sprints, to 2028-01-14
@@ -900,19 +836,6 @@ test "a bad sprint is refused even if it's too old to be drawn" with scenarios {
     write_file("backlog", four_items)
     expect run_command("forecast sprints backlog --recent 2")
       == refused("sprints: line 2: finished must be a whole number from 0 to 4294967295")
-  })
-}
-
-const sample_sprints: Str = embed "../examples/sprints.csv"
-const sample_backlog: Str = embed "../examples/backlog.csv"
-const sample_past: Str = embed "../examples/past.csv"
-
-fn with_samples(scene: fn()) {
-  with_tool(() => {
-    write_file("sprints", sample_sprints)
-    write_file("backlog", sample_backlog)
-    write_file("past", sample_past)
-    scene()
   })
 }
 

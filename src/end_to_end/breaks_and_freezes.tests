@@ -223,3 +223,24 @@ test "a freeze that was announced after it began is refused" with scenarios {
       == refused("calendar: line 2: announced can't be after from")
   })
 }
+
+test "a chance that equals its level during a freeze still has to wait" with scenarios {
+  with_tool(() => {
+    write_file("sprints", "{sprints_header}2026-12-18,3,1\n2027-01-01,4,4\n")
+    write_file("backlog", "{backlog_header}Item 1,\nItem 2,Pilot\n")
+    write_file("calendar", "{calendar_header}freeze,2027-01-25,2027-01-31,\n")
+    ran = run_command(
+      "forecast sprints backlog -c 87.5 -c 50 -c 75 -c 87.50 --horizon 500 --calendar calendar"
+    )
+    expect ran == printed("""
+      History: 2 sprints of 14 days, to 2027-01-01
+      Horizon: 500 sprints, to 2046-03-02
+      Calendar: 0 breaks, 1 freeze
+
+      Milestone  Items  Confidence  Sprints  Date        Chance
+      Pilot          2         50%        1  2027-01-15  50.00%
+      Pilot          2         75%        3  2027-02-12  87.50%
+      Pilot          2       87.5%        3  2027-02-12  87.50%
+      """)
+  })
+}

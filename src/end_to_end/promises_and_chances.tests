@@ -124,3 +124,36 @@ test "a generous horizon doesn't slow a forecast from a history with two huge co
       """)
   })
 }
+
+test "chances tells a tiny chance from none" with scenarios {
+  with_tool(() => {
+    write_file(
+      "sprints",
+      sprints_header + """
+        2026-11-06,3,2
+        2026-11-20,2,2
+        2026-12-04,4,4
+        2026-12-18,1,1
+        2027-01-01,5,5
+        """,
+    )
+    write_file(
+      "backlog",
+      "{backlog_header}Item 1,Pilot\nItem 2,\nItem 3,\nItem 4,\nItem 5,\nItem 6,Launch\n",
+    )
+    ran = run_command("chances sprints backlog --horizon 7")
+    expect ran == printed("""
+      History: 5 sprints of 14 days, to 2027-01-01
+      Horizon: 7 sprints, to 2027-04-09
+
+      Sprints  Date         Pilot  Launch
+            1  2027-01-15  20.00%   0.00%
+            2  2027-01-29  36.00%   0.00%
+            3  2027-02-12  48.80%   0.00%
+            4  2027-02-26  59.04%   0.00%
+            5  2027-03-12  67.23%   0.00%
+            6  2027-03-26  73.78%  <0.01%
+            7  2027-04-09  79.02%   0.03%
+      """)
+  })
+}

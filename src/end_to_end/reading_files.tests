@@ -1,7 +1,7 @@
 // Files as people type, paste and export them.
 import server/scenarios { run_command, write_file }
-import ../helpers { backlog_header, ditto_problem }
-import ../main { printed, refused, sample_backlog, with_samples }
+import ../helpers { backlog_header, ditto_problem, past_header, sprints_header }
+import ../main { printed, refused, sample_backlog, with_samples, with_tool }
 
 test "ditto marks are refused, even in an ignored column" with scenarios {
   var backlog = "item,milestone,owner\n"
@@ -83,5 +83,31 @@ test "a second export is refused even if its columns are further along" with sce
     )
     expect run_command("forecast sprints backlog -c 95")
       == refused("backlog: line 3: the headings are repeated here")
+  })
+}
+
+test "each file has its own separator, and one sprint is enough" with scenarios {
+  with_tool(() => {
+    write_file("sprints", "Added\tENDED\tTeam\tFinished\r\n\t\t\t\r\n2\t2028-02-19\tCards\t5\r\n")
+    write_file("backlog", "item|milestone\nItem 1|\nItem 2|\nItem 3|Pilot\nItem 4|\n")
+    ran = run_command("forecast sprints backlog --sprint-days 10 -c 100")
+    expect ran == printed("""
+      History: 1 sprint of 10 days, to 2028-02-19
+      Horizon: 26 sprints, to 2028-11-05
+
+      Milestone        Items  Confidence  Sprints  Date         Chance
+      Pilot                3        100%        1  2028-02-29  100.00%
+      (whole backlog)      4        100%        2  2028-03-10  100.00%
+      """)
+  })
+}
+
+test "a milestone's rows have to agree on when it was reached" with scenarios {
+  with_tool(() => {
+    write_file("sprints", "{sprints_header}2026-12-04,3,1\n2026-12-18,4,4\n2027-01-01,5,1\n")
+    write_file("past", "{past_header}Login,2026-12-04,4,\nLogin,2026-12-18,2,2027-01-01\n")
+    ran = run_command("check sprints past")
+    expect ran
+      == refused("past: line 3: reached disagrees with this milestone's row as of 2026-12-04")
   })
 }

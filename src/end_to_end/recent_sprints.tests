@@ -231,3 +231,48 @@ test "a bad sprint is refused even if it's too old to be drawn" with scenarios {
       == refused("sprints: line 2: finished must be a whole number from 0 to 4294967295")
   })
 }
+
+test "check uses --recent and a calendar together, on a name that is used again" with scenarios {
+  with_tool(() => {
+    write_file(
+      "sprints",
+      sprints_header + """
+        2026-09-25,12,2
+        2026-10-09,11,1
+        2026-10-23,9,3
+        2026-11-06,12,2
+        2026-11-20,5,2
+        2026-12-04,6,1
+        2026-12-18,4,2
+        2027-01-01,5,1
+        """,
+    )
+    write_file(
+      "past",
+      past_header + """
+        Release,2026-10-23,16,2026-12-04
+        Release,2026-12-04,6,2027-01-01
+        Cards,2026-09-25,60,
+        """,
+    )
+    write_file("calendar", "{calendar_header}freeze,2026-11-16,2026-11-22,2026-10-23\n")
+    ran = run_command("check sprints past --recent 2 --calendar calendar -c 50 -c 85 --horizon 6")
+    expect ran == printed("""
+      History: 8 sprints of 14 days, to 2027-01-01
+      Drawn from: the last 2 sprints
+      Horizon: 6 sprints from each forecast
+      Calendar: 0 breaks, 1 freeze
+
+      Milestone  As of       History  Items  Reached     Error  50%                85%
+      Release    2026-10-23        2     16  2026-12-04   0.00  2026-12-04 kept    2026-12-04 kept
+      Release    2026-12-04        2      6  2027-01-01   0.00  2027-01-01 kept    2027-01-01 kept
+      Cards      2026-09-25        1     60  open         1.00  2026-12-18 missed  2026-12-18 missed
+
+      Confidence  Kept  Missed  Not due  No promise  Share kept
+             50%     2       1        0           0      66.66%
+             85%     2       1        0           0      66.66%
+
+      Mean error: 0.33 sprints, over 3 forecasts
+      """)
+  })
+}

@@ -21,7 +21,9 @@ pub fn dates(
 
   titles: List<Text> = ["Milestone", "Items", "Confidence", "Sprints", "Date", "Chance"]
   rows = [titles] + date_rows(forecasts, levels)
-  heading(history, horizon) + format_table(rows, [:left, :right, :right, :right, :left, :right])
+  heading(history, dated_horizon_line(history, horizon))
+    + "\n"
+    + format_table(rows, [:left, :right, :right, :right, :left, :right])
 }
 
 // One row for each level of each milestone.
@@ -94,7 +96,7 @@ pub fn chance_table(
     rows.push(chance_row(history, forecasts, ahead, as_fractions))
   }
 
-  heading(history, horizon) + format_table(rows, alignments)
+  heading(history, dated_horizon_line(history, horizon)) + "\n" + format_table(rows, alignments)
 }
 
 fn chance_row(
@@ -140,10 +142,7 @@ pub fn scorecard(
   horizon: Horizon,
 ) -> Text {
   sections: List<Text> = [
-    history_line(history)
-      + drawn_line(history)
-      + "Horizon: {sprints_text(horizon)} from each forecast\n"
-      + calendar_line(history.calendar),
+    heading(history, "Horizon: {sprints_text(horizon)} from each forecast\n"),
     replay_table(replays, levels),
     level_table(replays, levels),
     mean_error_line(score.known_errors(replays)),
@@ -218,13 +217,9 @@ fn mean_error_line(errors: [F64]) -> Text {
   "Mean error: {mean.to_fixed(2)} sprints, over {errors.size.with_noun("forecast", "forecasts")}\n"
 }
 
-fn heading(history: History, horizon: Horizon) -> Text {
-  horizon_line = "Horizon: {sprints_text(horizon)}, to {history.future_end(horizon)}\n"
-  history_line(history)
-    + drawn_line(history)
-    + horizon_line
-    + calendar_line(history.calendar)
-    + "\n"
+// The lines above every report. Only the horizon's line depends on the command.
+fn heading(history: History, horizon_line: Str) -> Text {
+  history_line(history) + drawn_line(history) + horizon_line + calendar_line(history.calendar)
 }
 
 fn history_line(history: History) -> Text {
@@ -235,6 +230,10 @@ fn history_line(history: History) -> Text {
 fn drawn_line(history: History) -> Text {
   if history.recent is none { return "" }
   "Drawn from: the last {sprints_text(history.draws().size)}\n"
+}
+
+fn dated_horizon_line(history: History, horizon: Horizon) -> Text {
+  "Horizon: {sprints_text(horizon)}, to {history.future_end(horizon)}\n"
 }
 
 // A calendar's file has at least one row, so there's a line just when one was given.

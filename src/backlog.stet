@@ -60,7 +60,7 @@ fn milestones_in(names: [Text]) -> List<Milestone> {
 
   claim result.size > 0 and result[result.size - 1].items_left == names.size
 
-  last_named = last_items(names)
+  last_named = last_index_by_name(names)
   var milestones = List<Milestone>()
   for at, name in names {
     invariant every milestone in milestones {
@@ -80,7 +80,7 @@ fn milestones_in(names: [Text]) -> List<Milestone> {
 }
 
 // Returns the index of the last item that names each milestone, by the name's key.
-fn last_items(names: [Text]) -> Map<Text, Int> {
+fn last_index_by_name(names: [Text]) -> Map<Text, Int> {
   claim every i, name in names {
     name.is_empty()
       or result.get(name_key(name)) is some(last)

@@ -21,10 +21,10 @@ test "a promise has its own sprint's date and chance" {
   expect outlook.promise(87.51) is none
 }
 
-test "a promise may be for the calendar's last day, but no later" {
+test "a promise may be for the last day of 9999, but no later" {
   outlook = coin_toss(("9999-12-29", "9999-12-30"), 2)
   expect outlook.promise(50)?.date == day("9999-12-31")
-  expect outlook.promise(75) fails history.BeyondCalendar {}
+  expect outlook.promise(75) fails history.BeyondYear9999 {}
 }
 
 test "a sprint that ends in a freeze has the chance of the one before, or 0 if it's the first" {

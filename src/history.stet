@@ -39,7 +39,7 @@ pub spec fn are_evenly_spaced(sprints: [PastSprint], days: Int, calendar: Calend
   }
 }
 
-pub data BeyondCalendar {}
+pub data BeyondYear9999 {}
 
 // What a future sprint is drawn from.
 pub fn History.draws(self) -> List<Sprint> {
@@ -91,8 +91,8 @@ pub fn History.future_end(self, ahead: Int) -> Date {
 
 // The same day as it would be by another calendar's breaks.
 pub fn History.future_end_by(self, calendar: Calendar, ahead: Int) -> Date {
-  days = ahead.checked_mul(@sprint_days) else fail BeyondCalendar {}
-  calendar.plus_work_days(@last_end(), days) else fail BeyondCalendar {}
+  days = ahead.checked_mul(@sprint_days) else fail BeyondYear9999 {}
+  calendar.plus_work_days(@last_end(), days) else fail BeyondYear9999 {}
 }
 
 // True if the future sprint that's `ahead` has its last day inside a freeze.
@@ -109,7 +109,7 @@ pub fn History.ends_in_freeze(self, ahead: Int) -> Bool {
   claim result == is_frozen(self, ahead)
 
   // No freeze lasts beyond the year 9999.
-  last_day = @future_end(ahead) catch BeyondCalendar(_) { return false }
+  last_day = @future_end(ahead) catch BeyondYear9999(_) { return false }
   @calendar.has(:freeze, last_day)
 }
 

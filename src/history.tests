@@ -21,10 +21,10 @@ test "a single sprint needs its length" {
     == "there's only one sprint, so give its length with --sprint-days"
 }
 
-test "the calendar ends with the year 9999" {
+test "no sprint ends after the year 9999" {
   history = parse("{sprints_header}9999-12-17,8,3", 14)
   expect "{history.future_end(1)}" == "9999-12-31"
-  expect history.future_end(each(2, Int.max_value())) fails BeyondCalendar {}
+  expect history.future_end(each(2, Int.max_value())) fails BeyondYear9999 {}
 }
 
 test "a sprint that's missing, repeated or out of order is refused" {

@@ -8,7 +8,7 @@ import ./backtest
 import ./calendar { Calendar }
 import ./chance { Confidence }
 import ./forecast
-import ./history { BeyondCalendar, History, Recent, SprintDays }
+import ./history { BeyondYear9999, History, Recent, SprintDays }
 import ./odds { Horizon }
 import ./past_milestones { PastMilestone }
 import ./report
@@ -114,7 +114,7 @@ fn main() -> u8 {
   output = tasks.isolated(limits, () => run(options)) catch e {
     return match e {
       Invalid(input) => io.report(2, "odds: {system.unquoted_line(input.message)}")
-      BeyondCalendar(_) => io.report(2, "odds: the horizon runs past the year 9999")
+      BeyondYear9999(_) => io.report(2, "odds: the horizon runs past the year 9999")
       tasks.StopReport(stop) => {
         if stop.reason is not :memory { panic("the work was stopped: {stop}") }
         io.report(2, "odds: there isn't enough memory: shorten --horizon, or raise --memory")

@@ -76,7 +76,8 @@ fn names_all(cells: [Text], columns: [Str]) -> Bool {
   columns.all(column => cells.any(cell => has_key(cell, column)))
 }
 
-// Skips rows with nothing in them, which a spreadsheet saves as ",,".
+// Moves to the next row that isn't blank, or returns false at the end. A spreadsheet saves a blank
+// row as ",,". Refuses broken CSV, and any row with a cell that may span two ditto marks.
 fn next_row(edit reader: csv.Reader, separator: csv.Separator) -> Bool {
   while (reader.next() catch e { fail invalid_line(e.line, "{e.kind.message()}") }) {
     if reader.row.any(cell => may_span_ditto_marks(cell, separator)) {

@@ -30,11 +30,16 @@ fn plain_form(char: Char) -> Char {
   }
 }
 
-// This is asked of every cell in a file, so it rules most of them out by a character or two.
+// True if the name reads as a column's heading, whose `key` is in ASCII. This is asked of every
+// cell in a file, so it rules most of them out by a character or two.
 pub fn has_key(name: Str, key: Str) -> Bool {
   name.chars.all(char => may_be_in_key(char, key)) and name_key(name) == key
 }
 
+// False only if no name with this character can have the key. That's safe because each character
+// puts its own key into the name's, and a space's or a hidden character's is empty. `dot_above`
+// always passes, since `name_key` keeps it when it's alone but drops it after an i. Accents that
+// are stacked can be reordered too, but an ASCII key has none.
 fn may_be_in_key(char: Char, key: Str) -> Bool {
   match char {
     '!'..='~' => key.chars.has(char.lower_ascii())

@@ -48,13 +48,13 @@ pub fn draws(history: ShortHistory) -> List<Sprint> { history.map(pair => sprint
 
 // The slow model. It plays out every future, one at a time, and counts those in which the items
 // finished catch up with the items wanted. At the sprints in `frozen`, finished work has to wait.
-pub fn count_by_listing(past: [Sprint], left: Int, ahead: Int, frozen: [Int] = []) -> Int {
+pub fn count_by_listing(pool: [Sprint], left: Int, ahead: Int, frozen: [Int] = []) -> Int {
   var favorable = 0
-  for future in 0..past.size.pow(ahead) {
+  for future in 0..pool.size.pow(ahead) {
     var digits = future, done = 0, wanted = left, is_ready = left == 0, is_reached = left == 0
     for number in 1..=ahead {
-      Sprint { finished, added } = past[digits % past.size]
-      digits /= past.size
+      Sprint { finished, added } = pool[digits % pool.size]
+      digits /= pool.size
       done += finished
       wanted += added
       if done >= wanted { is_ready = true }

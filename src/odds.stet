@@ -1,10 +1,10 @@
 // Counts the futures in which a milestone is reached.
 //
-// A future is a sequence of past sprints, drawn with replacement, so all futures of one length are
-// equally likely. They're far too many to list, but how one goes on depends only on how many items
-// are left. So the counts for each length follow from those for the length before, and one pass
-// serves every milestone. Backlogs of neighboring sizes often have the same count, so the table
-// holds runs of sizes. That keeps it small when the history has huge counts.
+// A future is a sequence of past sprints, drawn from a `pool` with replacement, so all futures of
+// one length are equally likely. They're far too many to list, but how one goes on depends only on
+// how many items are left. So the counts for each length follow from those for the length before,
+// and one pass serves every milestone. Backlogs of neighboring sizes often have the same count, so
+// the table holds runs of sizes. That keeps it small when the history has huge counts.
 part odds_guess, odds_proofs
 
 import big { Nat, power }
@@ -17,50 +17,50 @@ pub type Horizon = u32 where it >= 1, "must be at least 1"
 
 // The definition of a forecast: how many of the futures that are `ahead` sprints long get `left`
 // down to nothing at the end of some sprint.
-pub spec fn futures_reaching(past: [Sprint], left: Int, ahead: Int) -> Int {
-  if left <= 0 { return power(past.size, ahead) }
+pub spec fn futures_reaching(pool: [Sprint], left: Int, ahead: Int) -> Int {
+  if left <= 0 { return power(pool.size, ahead) }
   if ahead <= 0 { return 0 }
-  past.sum(drawn => futures_reaching(past, left_after(drawn, left), ahead - 1))
+  pool.sum(drawn => futures_reaching(pool, left_after(drawn, left), ahead - 1))
 }
 
 // Both counts come from the one sprint that's drawn.
 pub spec fn left_after(drawn: Sprint, left: Int) -> Int { left - drawn.finished + drawn.added }
 
 // True if `chances[i]` is the exact chance of reaching a milestone within i + 1 sprints.
-pub spec fn is_exact(chances: [Chance], past: [Sprint], left: Int) -> Bool {
+pub spec fn is_exact(chances: [Chance], pool: [Sprint], left: Int) -> Bool {
   every i, chance in chances {
-    chance.favorable.value() == futures_reaching(past, left, i + 1)
-      and chance.possible.value() == power(past.size, i + 1)
+    chance.favorable.value() == futures_reaching(pool, left, i + 1)
+      and chance.possible.value() == power(pool.size, i + 1)
   }
 }
 
 // Takes the number of items that are left for each milestone, and returns each one's chances of
 // being reached by each sprint up to the horizon.
-pub fn chances(past: [Sprint], items_left: [Size], horizon: Horizon) -> List<List<Chance>> {
-  require past.size > 0
+pub fn chances(pool: [Sprint], items_left: [Size], horizon: Horizon) -> List<List<Chance>> {
+  require pool.size > 0
   claim result.size == items_left.size
   claim every i, left in items_left {
-    result[i].size == horizon and is_exact(result[i], past, left)
+    result[i].size == horizon and is_exact(result[i], pool, left)
   }
 
-  worst_loss = worst_loss_in(past)
+  worst_loss = worst_loss_in(pool)
   farthest = items_left.max() else return []
 
-  draws = group_by_gain(past)
+  draws = group_by_gain(pool)
   var by_milestone = List.filled(items_left.size, List<Chance>())
   var counts = Counts { possible: Nat.from_u64(1), runs: [] }
   for ahead in 1..Int(horizon) + 1 {
-    invariant is_right(counts, past, ahead - 1, farthest + (horizon - ahead + 1) * worst_loss)
+    invariant is_right(counts, pool, ahead - 1, farthest + (horizon - ahead + 1) * worst_loss)
     invariant by_milestone.size == items_left.size
     invariant every i, left in items_left {
-      by_milestone[i].size == ahead - 1 and is_exact(by_milestone[i], past, left)
+      by_milestone[i].size == ahead - 1 and is_exact(by_milestone[i], pool, left)
     }
 
     // These futures are the last `ahead` sprints before the horizon. A backlog needs a count only
     // if it could build up before them.
     largest_met = farthest + (horizon - ahead) * worst_loss
-    longer = counts.one_sprint_longer(draws, past.size, largest_met)
-    proof step_is_right(counts, longer, past, draws, ahead, largest_met, worst_loss)
+    longer = counts.one_sprint_longer(draws, pool.size, largest_met)
+    proof step_is_right(counts, longer, pool, draws, ahead, largest_met, worst_loss)
     counts = longer
     counts.add_chances(items_left, edit by_milestone)
   }
@@ -71,24 +71,24 @@ pub fn chances(past: [Sprint], items_left: [Size], horizon: Horizon) -> List<Lis
 // How much the sprint shrank the backlog, which is negative if it grew.
 fn Sprint.gain(self) -> Int { Int(@finished) - @added }
 
-fn worst_loss_in(past: [Sprint]) -> Int {
-  past.map(sprint => max(-sprint.gain(), 0)).max() else panic("there's a past sprint")
+fn worst_loss_in(pool: [Sprint]) -> Int {
+  pool.map(sprint => max(-sprint.gain(), 0)).max() else panic("there's a past sprint")
 }
 
 // `sprints` of the past sprints had this gain, and so all lead to the same backlog.
 type Draw { gain: Int, sprints: Size }
 
-fn group_by_gain(past: [Sprint]) -> List<Draw> {
-  claim stands_for(result, past)
+fn group_by_gain(pool: [Sprint]) -> List<Draw> {
+  claim stands_for(result, pool)
 
-  by_gain = past.group_by(sprint => sprint.gain())
+  by_gain = pool.group_by(sprint => sprint.gain())
   draws = by_gain.entry_list().map(entry => Draw { gain: entry.key, sprints: entry.value.size })
   prove every counts: Counts {
     every left: Int {
-      count_after_draw(counts, draws, left) == count_after_sprint(counts, past, left)
+      count_after_draw(counts, draws, left) == count_after_sprint(counts, pool, left)
     }
   } by {
-    grouping_keeps_count(counts, past, by_gain, left)
+    grouping_keeps_count(counts, pool, by_gain, left)
   }
 
   draws

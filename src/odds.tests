@@ -2,8 +2,8 @@ import ./helpers {
   FewItems, ShortHistory, ShortHorizon, chance_of, count_by_listing, draws, sprint,
 }
 
-fn fractions(past: [Sprint], left: Size, horizon: Horizon) -> Text {
-  chances(past, [left], horizon)[0].map(chance => chance.fraction_text()).join(" ")
+fn fractions(pool: [Sprint], left: Size, horizon: Horizon) -> Text {
+  chances(pool, [left], horizon)[0].map(chance => chance.fraction_text()).join(" ")
 }
 
 type SmallBacklog = Int where 0 <= it <= 14
@@ -14,12 +14,12 @@ test "matches a list of every future" (
   second: SmallBacklog,
   horizon: ShortHorizon,
 ) {
-  past = draws(history)
-  found = chances(past, [first, second], horizon)
+  pool = draws(history)
+  found = chances(pool, [first, second], horizon)
   for i, left in [first, second] {
     for ahead in 1..=Int(horizon) {
       expect found[i][ahead - 1]
-        == chance_of(u64(count_by_listing(past, left, ahead)), u64(past.size.pow(ahead)))
+        == chance_of(u64(count_by_listing(pool, left, ahead)), u64(pool.size.pow(ahead)))
     }
   }
 }
@@ -50,9 +50,9 @@ test "one huge count doesn't make a huge table" {
 
 test "a huge gain and a huge loss don't make a huge table" {
   // Each sprint clears the backlog or undoes one that would, as with counts of 1.
-  past = [sprint(4_000_000_000, 0), sprint(0, 4_000_000_000)]
-  expect fractions(past, 24, 5) == "1/2 1/2 5/8 5/8 11/16"
-  expect chances(past, [24], 26) == chances([sprint(1, 0), sprint(0, 1)], [1], 26)
+  pool = [sprint(4_000_000_000, 0), sprint(0, 4_000_000_000)]
+  expect fractions(pool, 24, 5) == "1/2 1/2 5/8 5/8 11/16"
+  expect chances(pool, [24], 26) == chances([sprint(1, 0), sprint(0, 1)], [1], 26)
 }
 
 // Sums of these land on each other, and just either side.
@@ -67,11 +67,11 @@ test "matches a list of every future when small and huge counts are mixed" (
   backlog: Count,
   horizon: ShortHorizon,
 ) {
-  past = history.map(pair => sprint(total(pair.0), total(pair.1)))
-  found = chances(past, [total(backlog)], horizon)[0]
+  pool = history.map(pair => sprint(total(pair.0), total(pair.1)))
+  found = chances(pool, [total(backlog)], horizon)[0]
   for ahead in 1..=Int(horizon) {
     expect found[ahead - 1]
-      == chance_of(u64(count_by_listing(past, total(backlog), ahead)), u64(past.size.pow(ahead)))
+      == chance_of(u64(count_by_listing(pool, total(backlog), ahead)), u64(pool.size.pow(ahead)))
   }
 }
 

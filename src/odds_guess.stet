@@ -12,12 +12,12 @@ const least_risk = 1e-30
 
 // Returns about how many sprints it takes for the risk of not clearing `left` items to fall to
 // `accepted_risk`, or the horizon if that's too short.
-pub fn guess_sprints(past: [Sprint], left: Size, accepted_risk: F64, horizon: Horizon) -> Horizon {
-  require past.size > 0
+pub fn guess_sprints(pool: [Sprint], left: Size, accepted_risk: F64, horizon: Horizon) -> Horizon {
+  require pool.size > 0
   claim result <= horizon
 
-  draws = group_by_gain(past)
-  worst_loss = worst_loss_in(past)
+  draws = group_by_gain(pool)
+  worst_loss = worst_loss_in(pool)
 
   // Even the first sprints' tables grow with the horizon, so this tries shorter ones first.
   var tried = 0
@@ -25,7 +25,7 @@ pub fn guess_sprints(past: [Sprint], left: Size, accepted_risk: F64, horizon: Ho
     tried = min(tried + tried / 4 + 1, Int(horizon))
     var runs: List<RoughRun> = [cleared, RoughRun { largest: left + tried * worst_loss, risk: 1.0 }]
     for ahead in 1..tried + 1 {
-      runs = roughly_one_longer(runs, draws, past.size, left + (tried - ahead) * worst_loss)
+      runs = roughly_one_longer(runs, draws, pool.size, left + (tried - ahead) * worst_loss)
       index = runs.partition_point(run => run.largest < left)
       if runs[index].risk <= accepted_risk { return u32(ahead) }
     }

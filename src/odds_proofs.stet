@@ -2,73 +2,73 @@
 part of odds
 
 // Having more to do never improves the chance.
-pub proof fn more_work_is_never_likelier(past: [Sprint], less: Int, more: Int, ahead: Int) {
+pub proof fn more_work_is_never_likelier(pool: [Sprint], less: Int, more: Int, ahead: Int) {
   require less <= more
-  claim futures_reaching(past, more, ahead) <= futures_reaching(past, less, ahead)
+  claim futures_reaching(pool, more, ahead) <= futures_reaching(pool, less, ahead)
   decreases ahead
 
-  chance_is_a_share(past, more, ahead)
+  chance_is_a_share(pool, more, ahead)
   if less > 0 and ahead > 0 {
-    prove every drawn in past {
-      futures_after(past, drawn, more, ahead) <= futures_after(past, drawn, less, ahead)
+    prove every drawn in pool {
+      futures_after(pool, drawn, more, ahead) <= futures_after(pool, drawn, less, ahead)
     } by {
-      more_work_is_never_likelier(past, left_after(drawn, less), left_after(drawn, more), ahead - 1)
+      more_work_is_never_likelier(pool, left_after(drawn, less), left_after(drawn, more), ahead - 1)
     }
   }
 }
 
-// Having one more sprint never worsens the chance. It makes `past.size` times as many futures.
-pub proof fn more_time_is_never_worse(past: [Sprint], left: Int, ahead: Int) {
+// Having one more sprint never worsens the chance. It makes `pool.size` times as many futures.
+pub proof fn more_time_is_never_worse(pool: [Sprint], left: Int, ahead: Int) {
   require ahead >= 0
-  claim past.size * futures_reaching(past, left, ahead) <= futures_reaching(past, left, ahead + 1)
+  claim pool.size * futures_reaching(pool, left, ahead) <= futures_reaching(pool, left, ahead + 1)
   decreases ahead
 
   if left > 0 and ahead > 0 {
-    prove every drawn in past {
-      past.size * futures_after(past, drawn, left, ahead)
-        <= futures_after(past, drawn, left, ahead + 1)
+    prove every drawn in pool {
+      pool.size * futures_after(pool, drawn, left, ahead)
+        <= futures_after(pool, drawn, left, ahead + 1)
     } by {
-      more_time_is_never_worse(past, left_after(drawn, left), ahead - 1)
+      more_time_is_never_worse(pool, left_after(drawn, left), ahead - 1)
     }
 
     sum_le(
-      past,
-      drawn => past.size * futures_reaching(past, left_after(drawn, left), ahead - 1),
-      drawn => futures_reaching(past, left_after(drawn, left), ahead),
+      pool,
+      drawn => pool.size * futures_reaching(pool, left_after(drawn, left), ahead - 1),
+      drawn => futures_reaching(pool, left_after(drawn, left), ahead),
     )
   }
 }
 
 // The same goes for any number of sprints more.
-pub proof fn later_is_never_worse(past: [Sprint], left: Int, sooner: Int, later: Int) {
+pub proof fn later_is_never_worse(pool: [Sprint], left: Int, sooner: Int, later: Int) {
   require 0 <= sooner <= later
-  claim futures_reaching(past, left, sooner) * power(past.size, later)
-    <= futures_reaching(past, left, later) * power(past.size, sooner)
+  claim futures_reaching(pool, left, sooner) * power(pool.size, later)
+    <= futures_reaching(pool, left, later) * power(pool.size, sooner)
   decreases later
 
   if sooner < later {
-    later_is_never_worse(past, left, sooner, later - 1)
-    more_time_is_never_worse(past, left, later - 1)
-    chance_is_a_share(past, left, sooner)
+    later_is_never_worse(pool, left, sooner, later - 1)
+    more_time_is_never_worse(pool, left, later - 1)
+    chance_is_a_share(pool, left, sooner)
   }
 }
 
-pub proof fn chance_is_a_share(past: [Sprint], left: Int, ahead: Int) {
-  claim 0 <= futures_reaching(past, left, ahead) <= power(past.size, ahead)
+pub proof fn chance_is_a_share(pool: [Sprint], left: Int, ahead: Int) {
+  claim 0 <= futures_reaching(pool, left, ahead) <= power(pool.size, ahead)
   decreases ahead
 
   if left > 0 and ahead > 0 {
-    prove every drawn in past {
-      0 <= futures_after(past, drawn, left, ahead) <= power(past.size, ahead - 1)
+    prove every drawn in pool {
+      0 <= futures_after(pool, drawn, left, ahead) <= power(pool.size, ahead - 1)
     } by {
-      chance_is_a_share(past, left_after(drawn, left), ahead - 1)
+      chance_is_a_share(pool, left_after(drawn, left), ahead - 1)
     }
   }
 }
 
 // Those of the futures that start with `drawn`.
-spec fn futures_after(past: [Sprint], drawn: Sprint, left: Int, ahead: Int) -> Int {
-  futures_reaching(past, left_after(drawn, left), ahead - 1)
+spec fn futures_after(pool: [Sprint], drawn: Sprint, left: Int, ahead: Int) -> Int {
+  futures_reaching(pool, left_after(drawn, left), ahead - 1)
 }
 
 spec fn count_for(counts: Counts, left: Int) -> Int {
@@ -95,8 +95,8 @@ spec fn are_cursors(counts: Counts, draws: [Draw], left: Int, cursors: [Int]) ->
     and every i, drawn in draws { is_cursor(counts.runs, left - drawn.gain, cursors[i]) }
 }
 
-spec fn count_after_sprint(counts: Counts, past: [Sprint], left: Int) -> Int {
-  past.sum(drawn => count_for(counts, left_after(drawn, left)))
+spec fn count_after_sprint(counts: Counts, pool: [Sprint], left: Int) -> Int {
+  pool.sum(drawn => count_for(counts, left_after(drawn, left)))
 }
 
 spec fn count_after_draw(counts: Counts, draws: [Draw], left: Int) -> Int {
@@ -104,30 +104,30 @@ spec fn count_after_draw(counts: Counts, draws: [Draw], left: Int) -> Int {
 }
 
 // True if counting by these draws always gives what counting sprint by sprint would.
-spec fn stands_for(draws: [Draw], past: [Sprint]) -> Bool {
+spec fn stands_for(draws: [Draw], pool: [Sprint]) -> Bool {
   every counts: Counts {
     every left: Int {
-      count_after_draw(counts, draws, left) == count_after_sprint(counts, past, left)
+      count_after_draw(counts, draws, left) == count_after_sprint(counts, pool, left)
     }
   }
 }
 
 proof fn grouping_keeps_count(
   counts: Counts,
-  past: [Sprint],
+  pool: [Sprint],
   by_gain: Map<Int, List<Sprint>>,
   left: Int,
 ) {
-  require every sprint in past { by_gain.has(sprint.gain()) }
+  require every sprint in pool { by_gain.has(sprint.gain()) }
   require every gain, group in by_gain {
-    identical(group, past.filter(sprint => sprint.gain() == gain))
+    identical(group, pool.filter(sprint => sprint.gain() == gain))
   }
 
   claim by_gain.entry_list().sum(entry => entry.value.size * count_for(counts, left - entry.key))
-    == count_after_sprint(counts, past, left)
+    == count_after_sprint(counts, pool, left)
 
   sum_by_groups(
-    past,
+    pool,
     sprint => sprint.gain(),
     by_gain,
     drawn => count_for(counts, left_after(drawn, left)),
@@ -159,9 +159,9 @@ spec fn follows(
 }
 
 // True if these are the counts for `ahead` sprints, for every backlog up to `largest`.
-spec fn is_right(counts: Counts, past: [Sprint], ahead: Int, largest: Int) -> Bool {
-  counts.possible.value() == power(past.size, ahead) and every left in 1..largest + 1 {
-    count_for(counts, left) == futures_reaching(past, left, ahead)
+spec fn is_right(counts: Counts, pool: [Sprint], ahead: Int, largest: Int) -> Bool {
+  counts.possible.value() == power(pool.size, ahead) and every left in 1..largest + 1 {
+    count_for(counts, left) == futures_reaching(pool, left, ahead)
   }
 }
 
@@ -169,25 +169,25 @@ spec fn is_right(counts: Counts, past: [Sprint], ahead: Int, largest: Int) -> Bo
 proof fn step_is_right(
   shorter: Counts,
   longer: Counts,
-  past: [Sprint],
+  pool: [Sprint],
   draws: [Draw],
   ahead: Int,
   largest: Int,
   worst_loss: Int,
 ) {
   require ahead >= 1
-  require every drawn in past { -worst_loss <= drawn.finished - drawn.added }
-  require is_right(shorter, past, ahead - 1, largest + worst_loss)
-  require stands_for(draws, past), follows(shorter, longer, draws, past.size, largest)
-  claim is_right(longer, past, ahead, largest)
+  require every drawn in pool { -worst_loss <= drawn.finished - drawn.added }
+  require is_right(shorter, pool, ahead - 1, largest + worst_loss)
+  require stands_for(draws, pool), follows(shorter, longer, draws, pool.size, largest)
+  claim is_right(longer, pool, ahead, largest)
 
   prove every left in 1..largest + 1 {
-    count_for(longer, left) == futures_reaching(past, left, ahead)
+    count_for(longer, left) == futures_reaching(pool, left, ahead)
   } by {
     sum_same(
-      past,
+      pool,
       drawn => count_for(shorter, left_after(drawn, left)),
-      drawn => futures_reaching(past, left_after(drawn, left), ahead - 1),
+      drawn => futures_reaching(pool, left_after(drawn, left), ahead - 1),
     )
   }
 }

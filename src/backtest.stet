@@ -7,14 +7,15 @@ import ./history { History, is_sprints_after }
 import ./odds { Horizon }
 import ./past_milestones { PastMilestone }
 
-// The forecast that would have been made for `past`. Nothing is known after `last_recorded`.
+// The forecast that would have been made for `past_milestone`. Nothing is known after
+// `last_recorded`.
 pub type Replay {
-  pub readonly past: PastMilestone,
+  pub readonly past_milestone: PastMilestone,
   pub readonly outlook: Forecast,
   pub readonly last_recorded: Date,
 }
-  claim @outlook.milestone == @past.milestone
-  claim @outlook.history.sprints[@outlook.history.sprints.size - 1].ended == @past.as_of
+  claim @outlook.milestone == @past_milestone.milestone
+  claim @outlook.history.sprints[@outlook.history.sprints.size - 1].ended == @past_milestone.as_of
 
 pub table Verdict | label: Str {
   kept            | "kept"
@@ -29,45 +30,47 @@ claim every shown: Verdict {
 
 pub data JudgedPromise { ahead: Int, date: Date, verdict: Verdict }
 
-pub fn replay(history: History, past: PastMilestone, horizon: Horizon) -> Replay {
-  require history.sprints.any(sprint => sprint.ended == past.as_of)
-  claim result.past == past and result.last_recorded == history.last_end()
+pub fn replay(history: History, past_milestone: PastMilestone, horizon: Horizon) -> Replay {
+  require history.sprints.any(sprint => sprint.ended == past_milestone.as_of)
+  claim result.past_milestone == past_milestone and result.last_recorded == history.last_end()
 
   // No sprint that ended later has a say.
   claim forecast.are_exact(
-    result.outlook.chances, result.outlook.history, past.milestone.items_left,
+    result.outlook.chances, result.outlook.history, past_milestone.milestone.items_left,
   )
   claim result.outlook.chances.size == horizon
   claim result.outlook.history.sprints
-    == history.sprints.filter(sprint => sprint.ended <= past.as_of)
+    == history.sprints.filter(sprint => sprint.ended <= past_milestone.as_of)
   claim result.outlook.history.sprint_days == history.sprint_days
   claim result.outlook.history.recent == history.recent
-  claim every sprint in result.outlook.history.sprints { sprint.ended <= past.as_of }
+  claim every sprint in result.outlook.history.sprints { sprint.ended <= past_milestone.as_of }
 
   // Nor has any break or freeze that was announced later.
   claim result.outlook.history.calendar.periods
-    == history.calendar.periods.filter(period => period.announced <= past.as_of)
+    == history.calendar.periods.filter(period => period.announced <= past_milestone.as_of)
 
-  known = history.as_of(past.as_of) else panic("a past milestone dates from a sprint's end")
-  outlook = forecast.for_milestones(known, [past.milestone], horizon)[0]
-  Replay { past, outlook, last_recorded: history.last_end() }
+  known =
+    history.as_of(past_milestone.as_of) else panic("a past milestone dates from a sprint's end")
+  outlook = forecast.for_milestones(known, [past_milestone.milestone], horizon)[0]
+  Replay { past_milestone, outlook, last_recorded: history.last_end() }
 }
 
 // Neither the later sprints nor what became of the milestone can change what was promised.
 pub proof fn promise_has_no_hindsight(
   history: History,
   other_history: History,
-  past: PastMilestone,
-  other_past: PastMilestone,
+  past_milestone: PastMilestone,
+  other_outcome: PastMilestone,
   horizon: Horizon,
   level: Confidence,
 ) {
-  require history.sprints.any(sprint => sprint.ended == past.as_of)
-  require other_history.sprints.any(sprint => sprint.ended == past.as_of)
-  require history.as_of(past.as_of) == other_history.as_of(past.as_of)
-  require other_past.as_of == past.as_of, other_past.milestone == past.milestone
-  claim if replay(history, past, horizon).judge(level) returns one
-      and replay(other_history, other_past, horizon).judge(level) returns other {
+  require history.sprints.any(sprint => sprint.ended == past_milestone.as_of)
+  require other_history.sprints.any(sprint => sprint.ended == past_milestone.as_of)
+  require history.as_of(past_milestone.as_of) == other_history.as_of(past_milestone.as_of)
+  require other_outcome.as_of == past_milestone.as_of,
+    other_outcome.milestone == past_milestone.milestone
+  claim if replay(history, past_milestone, horizon).judge(level) returns one
+      and replay(other_history, other_outcome, horizon).judge(level) returns other {
     one?.date == other?.date
   }
 }
@@ -76,26 +79,26 @@ pub proof fn promise_has_no_hindsight(
 pub proof fn promise_ignores_later_periods(
   history: History,
   other_history: History,
-  past: PastMilestone,
+  past_milestone: PastMilestone,
   horizon: Horizon,
   level: Confidence,
 ) {
-  require history.sprints.any(sprint => sprint.ended == past.as_of)
+  require history.sprints.any(sprint => sprint.ended == past_milestone.as_of)
   require other_history.sprints == history.sprints, other_history.sprint_days == history.sprint_days
   require other_history.recent == history.recent
   require every period: Period {
-    if period.announced <= past.as_of {
+    if period.announced <= past_milestone.as_of {
       history.calendar.periods.has(period) == other_history.calendar.periods.has(period)
     }
   }
 
-  claim if replay(history, past, horizon).judge(level) returns one
-      and replay(other_history, past, horizon).judge(level) returns other {
+  claim if replay(history, past_milestone, horizon).judge(level) returns one
+      and replay(other_history, past_milestone, horizon).judge(level) returns other {
     one?.date == other?.date
   }
 
-  if replay(history, past, horizon) returns one
-      and replay(other_history, past, horizon) returns other {
+  if replay(history, past_milestone, horizon) returns one
+      and replay(other_history, past_milestone, horizon) returns other {
     calendar.same_periods_cover_same_days(
       one.outlook.history.calendar, other.outlook.history.calendar,
     )
@@ -106,7 +109,8 @@ pub proof fn promise_ignores_later_periods(
 proof fn alike_replays_promise_alike(one: Replay, other: Replay, level: Confidence) {
   require forecast.are_alike(one.outlook.history, other.outlook.history)
   require draws_of(one.outlook.history) == draws_of(other.outlook.history)
-  require one.past == other.past, one.outlook.chances.size == other.outlook.chances.size
+  require one.past_milestone == other.past_milestone,
+    one.outlook.chances.size == other.outlook.chances.size
   claim if one.judge(level) returns made and other.judge(level) returns other_made {
     made?.date == other_made?.date
   }
@@ -119,7 +123,7 @@ proof fn alike_replays_promise_alike(one: Replay, other: Replay, level: Confiden
 
   if one.judge(level) returns some(made) {
     forecast.alike_sprints_end_alike(
-      one.outlook.history, other.outlook.history, one.past.as_of, made.ahead,
+      one.outlook.history, other.outlook.history, one.past_milestone.as_of, made.ahead,
     )
     prove one.outlook.history.future_end(made.ahead) returns date and date == made.date
   }
@@ -128,14 +132,14 @@ proof fn alike_replays_promise_alike(one: Replay, other: Replay, level: Confiden
 // No past promise is for a day inside a break or a freeze that had been announced.
 pub proof fn promise_avoids_known_periods(
   history: History,
-  past: PastMilestone,
+  past_milestone: PastMilestone,
   horizon: Horizon,
   level: Confidence,
   period: Period,
 ) {
-  require history.sprints.any(sprint => sprint.ended == past.as_of)
-  require history.calendar.periods.has(period), period.announced <= past.as_of
-  claim if replay(history, past, horizon).judge(level) returns some(made) {
+  require history.sprints.any(sprint => sprint.ended == past_milestone.as_of)
+  require history.calendar.periods.has(period), period.announced <= past_milestone.as_of
+  claim if replay(history, past_milestone, horizon).judge(level) returns some(made) {
     not (period.from <= made.date <= period.to)
   }
 }
@@ -161,18 +165,19 @@ pub fn Replay.judge(self, level: Confidence) -> JudgedPromise? {
   // The date is counted from the replay's own day, to the earliest sprint that reaches the level.
   claim if succeeds and result is some(made) {
     is_earliest(@outlook, made.ahead, level)
-      and is_sprints_after(made.date, @past.as_of, made.ahead, @outlook.history)
+      and is_sprints_after(made.date, @past_milestone.as_of, made.ahead, @outlook.history)
   }
 
   claim if succeeds and result is some(made) {
-    (made.verdict is :kept) == (@past.reached is some(day) and day <= made.date <= @last_recorded)
+    (made.verdict is :kept)
+        == (@past_milestone.reached is some(day) and day <= made.date <= @last_recorded)
       and (made.verdict is :not_due) == (@last_recorded < made.date)
   }
 
   claim if @outlook.history.future_end(@outlook.chances.size) succeeds { succeeds }
 
   FutureSprint { ahead, date, .. } = try @outlook.promise(level)
-  JudgedPromise { ahead, date, verdict: verdict(date, @past.reached, @last_recorded) }
+  JudgedPromise { ahead, date, verdict: verdict(date, @past_milestone.reached, @last_recorded) }
 }
 
 // The ranked probability score: the squared gap between each sprint's chance and what happened,
@@ -185,9 +190,9 @@ pub fn Replay.error(self) -> F64? {
   for i, chance in @outlook.chances {
     // A milestone stays reached, so only an open one has sprints whose outcome isn't known.
     sprint_end = @outlook.history.future_end(i + 1)
-    if @past.reached is none and @last_recorded < sprint_end { break }
+    if @past_milestone.reached is none and @last_recorded < sprint_end { break }
 
-    outcome = if @past.is_reached_by(sprint_end) { 1.0 } else { 0.0 }
+    outcome = if @past_milestone.is_reached_by(sprint_end) { 1.0 } else { 0.0 }
     gap = outcome - chance.to_float()
     squares.push(gap * gap)
   }
@@ -198,10 +203,10 @@ pub fn Replay.error(self) -> F64? {
 // True if the milestone was reached, or a whole sprint has been recorded since the forecast.
 pub spec fn has_known_outcome(replayed: Replay) -> Bool {
   known = replayed.outlook.history
-  replayed.past.reached is not none
+  replayed.past_milestone.reached is not none
     or known.sprint_days <= work_days(
       known.calendar,
-      epoch_day(replayed.past.as_of),
+      epoch_day(replayed.past_milestone.as_of),
       epoch_day(replayed.last_recorded),
     )
 }

@@ -9,8 +9,8 @@ fn coin_toss(
   horizon: Horizon,
   calendar: Calendar = Calendar.empty(),
 ) -> Forecast {
-  past = history.parse("{sprints_header}{last_days.0},1,0\n{last_days.1},0,0\n", none, calendar)
-  for_milestones(past, [Milestone { name: "M", items_left: 1 }], horizon)[0]
+  sprints = history.parse("{sprints_header}{last_days.0},1,0\n{last_days.1},0,0\n", none, calendar)
+  for_milestones(sprints, [Milestone { name: "M", items_left: 1 }], horizon)[0]
 }
 
 test "a promise has its own sprint's date and chance" {
@@ -62,14 +62,14 @@ test "the counting stops at the last promise, or at the horizon if one is missin
 ) {
   from = january(counts.size + min(freeze.0, freeze.1))
   to = january(counts.size + max(freeze.0, freeze.1))
-  past = daily_history(draws(counts), calendar_of("freeze,{from},{to},"))
+  sprints = daily_history(draws(counts), calendar_of("freeze,{from},{to},"))
   milestones = backlogs.map(items_left => Milestone { name: "M", items_left })
   usual: List<Confidence> = [25, 50, 75, 95, 100]
   levels = usual[..each(1..6)]
 
-  last_promises = for_milestones(past, milestones, 30)
+  last_promises = for_milestones(sprints, milestones, 30)
     .map(whole => whole.promise(levels[levels.size - 1])?.ahead else 30)
-  for outlook in until_promised(past, milestones, levels, 30) {
+  for outlook in until_promised(sprints, milestones, levels, 30) {
     expect outlook.chances.size == last_promises.max()
   }
 }
@@ -86,8 +86,8 @@ test "a chance that only comes ever closer to the level is counted to the horizo
 
 test "a chance that's a hair below the level waits for just one sprint more" {
   // Half of the 41-sprint futures have 21 fast sprints, but a few of those are an item short.
-  past = daily_history([sprint(0, 0), sprint(1, 0), sprint(100, 0), sprint(101, 0)])
-  outlook = until_promised(past, [Milestone { name: "M", items_left: 2101 }], [50], 9999)[0]
+  sprints = daily_history([sprint(0, 0), sprint(1, 0), sprint(100, 0), sprint(101, 0)])
+  outlook = until_promised(sprints, [Milestone { name: "M", items_left: 2101 }], [50], 9999)[0]
   expect outlook.chances.size == 42
   expect outlook.promise(50)?.ahead == 42
 }

@@ -59,18 +59,18 @@ fn load_history(file: cli.File, options: Options) -> History {
   claim if succeeds { result.recent == options.recent }
 
   listed = calendar.combine(options.calendar.map(named => load(named, calendar.parse)))
-  past = load(file, text => history.parse(text, options.sprint_days, listed, options.recent))
+  history = load(file, text => history.parse(text, options.sprint_days, listed, options.recent))
 
   // A horizon with no date is refused before the long work. In `check`, a break counts only against
   // the forecasts that knew of it, which is left to `load_past`.
   known = if options.command is :check(_, _, _) { Calendar.empty() } else { listed }
-  _ = past.future_end_by(known, options.horizon)
-  past
+  _ = history.future_end_by(known, options.horizon)
+  history
 }
 
-fn load_past(file: cli.File, past: History, horizon: Horizon) -> List<PastMilestone> {
-  milestones = load(file, text => past_milestones.parse(text, past))
-  for milestone in milestones { _ = past.as_of(milestone.as_of)?.future_end(horizon) }
+fn load_past(file: cli.File, history: History, horizon: Horizon) -> List<PastMilestone> {
+  milestones = load(file, text => past_milestones.parse(text, history))
+  for milestone in milestones { _ = history.as_of(milestone.as_of)?.future_end(horizon) }
   milestones
 }
 
@@ -87,21 +87,22 @@ fn run(options: Options) -> Text {
 
   match options.command {
     :forecast(sprints_file, backlog_file, levels) => {
-      past = load_history(sprints_file, options)
+      history = load_history(sprints_file, options)
       milestones = load(backlog_file, backlog.parse)
-      forecasts = forecast.until_promised(past, milestones, levels.in_order(), options.horizon)
-      report.dates(past, forecasts, levels.in_order(), options.horizon)
+      forecasts = forecast.until_promised(history, milestones, levels.in_order(), options.horizon)
+      report.dates(history, forecasts, levels.in_order(), options.horizon)
     }
     :chances(sprints_file, backlog_file, notation) => {
-      past = load_history(sprints_file, options)
-      forecasts = forecast.for_milestones(past, load(backlog_file, backlog.parse), options.horizon)
-      report.chance_table(past, forecasts, options.horizon, notation.exact)
+      history = load_history(sprints_file, options)
+      forecasts =
+        forecast.for_milestones(history, load(backlog_file, backlog.parse), options.horizon)
+      report.chance_table(history, forecasts, options.horizon, notation.exact)
     }
     :check(sprints_file, past_file, levels) => {
-      past = load_history(sprints_file, options)
-      milestones = load_past(past_file, past, options.horizon)
-      replays = milestones.map(milestone => backtest.replay(past, milestone, options.horizon))
-      report.scorecard(past, replays, levels.in_order(), options.horizon)
+      history = load_history(sprints_file, options)
+      milestones = load_past(past_file, history, options.horizon)
+      replays = milestones.map(milestone => backtest.replay(history, milestone, options.horizon))
+      report.scorecard(history, replays, levels.in_order(), options.horizon)
     }
   }
 }

@@ -16,8 +16,9 @@ pub fn parse(text: Str, history: History) -> List<PastMilestone> {
 fn from_rows(rows: [Row], history: History) -> List<PastMilestone> {
   // Each row is one forecast to check, and no forecast is there twice.
   claim if succeeds {
-    result.size == rows.size
-      and every i, row in rows { parse_row(row, history) returns past and result[i] == past }
+    result.size == rows.size and every i, row in rows {
+      parse_row(row, history) returns past_milestone and result[i] == past_milestone
+    }
   }
 
   claim if succeeds {
@@ -38,7 +39,7 @@ fn from_rows(rows: [Row], history: History) -> List<PastMilestone> {
   var found = List<PastMilestone>(), by_name = Map<Text, List<PastMilestone>>()
   for at, row in rows {
     invariant found.size == at and every i in 0..at {
-      parse_row(rows[i], history) returns past and found[i] == past
+      parse_row(rows[i], history) returns past_milestone and found[i] == past_milestone
     }
 
     invariant every earlier in found {
@@ -51,11 +52,11 @@ fn from_rows(rows: [Row], history: History) -> List<PastMilestone> {
       }
     }
 
-    past = parse_row(row, history)
-    edit namesakes = by_name.get_or_insert(name_key(past.milestone.name), [])
-    refuse_clash(row, past, namesakes)
-    namesakes.push(past)
-    found.push(past)
+    past_milestone = parse_row(row, history)
+    edit namesakes = by_name.get_or_insert(name_key(past_milestone.milestone.name), [])
+    refuse_clash(row, past_milestone, namesakes)
+    namesakes.push(past_milestone)
+    found.push(past_milestone)
   }
 
   if found.is_empty() {
@@ -65,19 +66,21 @@ fn from_rows(rows: [Row], history: History) -> List<PastMilestone> {
   found
 }
 
-fn refuse_clash(row: Row, past: PastMilestone, namesakes: [PastMilestone]) {
+fn refuse_clash(row: Row, past_milestone: PastMilestone, namesakes: [PastMilestone]) {
   claim if succeeds {
     every earlier in namesakes {
-      earlier.as_of != past.as_of and not overlooks(earlier, past) and not overlooks(past, earlier)
+      earlier.as_of != past_milestone.as_of
+        and not overlooks(earlier, past_milestone)
+        and not overlooks(past_milestone, earlier)
     }
   }
 
   for earlier in namesakes {
-    if earlier.as_of == past.as_of {
-      fail row.invalid("this milestone is already listed as of {past.as_of}")
+    if earlier.as_of == past_milestone.as_of {
+      fail row.invalid("this milestone is already listed as of {past_milestone.as_of}")
     }
 
-    if are_open_together(earlier, past) and earlier.reached != past.reached {
+    if are_open_together(earlier, past_milestone) and earlier.reached != past_milestone.reached {
       fail row.invalid("reached disagrees with this milestone's row as of {earlier.as_of}")
     }
   }

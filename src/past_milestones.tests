@@ -14,7 +14,7 @@ fn problem(rows: Str, more_sprints: Str = "") -> Text {
 
 test "a milestone may be reached in the middle of a sprint, or still be open" {
   found = read_rows("A,2026-01-09,5,2026-01-10\nB,2026-01-23,7,")
-  expect found.map(past => (past.milestone.items_left, past.as_of))
+  expect found.map(past_milestone => (past_milestone.milestone.items_left, past_milestone.as_of))
     == [(5, day("2026-01-09")), (7, day("2026-01-23"))]
   expect found[0].reached == day("2026-01-10")
   expect found[1].reached is none

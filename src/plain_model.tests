@@ -32,7 +32,7 @@ pub type Window = Int where 1 <= it <= 5
 
 // Days are counted from `first_end`, which is day 0. A break there delays the first sprint's end.
 pub data Team {
-  past: ShortHistory,
+  sprints: ShortHistory,
   first_end: FirstEnd,
   sprint_days: SprintLength,
   horizon: ShortHorizon,
@@ -109,14 +109,14 @@ pub fn Team.calendar_file(self, rows: [CalendarRow]) -> Text {
 
 pub fn Team.sprints_file(self) -> Text {
   var text = "{sprints_header}"
-  for i, (finished, added) in @past { text.add("{@date(@end_of(i + 1))},{finished},{added}\n") }
+  for i, (finished, added) in @sprints { text.add("{@date(@end_of(i + 1))},{finished},{added}\n") }
   text
 }
 
 // The sprints to draw from once the first `known` have ended. The oldest go until few enough
 // remain.
 fn Team.drawn_from(self, known: Int) -> List<Sprint> {
-  var sprints = copy draws(@past)[..known]
+  var sprints = copy draws(@sprints)[..known]
   while @recent is some(most) and sprints.size > most { _ = sprints.remove(0) }
   sprints
 }
@@ -156,13 +156,13 @@ fn counted(count: Int, noun: Str) -> Text {
 }
 
 fn Team.history_line(self) -> Text {
-  last_end = @date(@end_of(@past.size))
-  "History: {counted(@past.size, "sprint")} of {counted(@sprint_days, "day")}, to {last_end}"
+  last_end = @date(@end_of(@sprints.size))
+  "History: {counted(@sprints.size, "sprint")} of {counted(@sprint_days, "day")}, to {last_end}"
 }
 
 fn Team.drawn_lines(self) -> List<Text> {
   most = @recent else return []
-  ["Drawn from: the last {counted(min(most, @past.size), "sprint")}"]
+  ["Drawn from: the last {counted(min(most, @sprints.size), "sprint")}"]
 }
 
 fn Team.calendar_lines(self) -> List<Text> {
@@ -172,7 +172,7 @@ fn Team.calendar_lines(self) -> List<Text> {
 }
 
 fn Team.heading(self) -> List<Text> {
-  horizon_end = @date(@end_of(@past.size + @horizon))
+  horizon_end = @date(@end_of(@sprints.size + @horizon))
   var lines: List<Text> = [@history_line()]
   lines.append(@drawn_lines())
   lines.push("Horizon: {counted(@horizon, "sprint")}, to {horizon_end}")
@@ -185,10 +185,10 @@ pub fn Team.forecast(self, milestones: [(Text, Int)], levels: [Hundredths]) -> L
   lines.push("Milestone Items Confidence Sprints Date Chance")
   for (name, items) in milestones {
     for level in levels {
-      answer = if @promise(@past.size, items, level) is some(ahead) {
-        "{ahead} {@date(@end_of(@past.size + ahead))} {percent(@odds(@past.size, items, ahead))}"
+      answer = if @promise(@sprints.size, items, level) is some(ahead) {
+        "{ahead} {@date(@end_of(@sprints.size + ahead))} {percent(@odds(@sprints.size, items, ahead))}"
       } else {
-        "- no promise {percent(@odds(@past.size, items, @horizon))} at the horizon"
+        "- no promise {percent(@odds(@sprints.size, items, @horizon))} at the horizon"
       }
 
       lines.push("{name} {items} {level_name(level)} {answer}")
@@ -202,10 +202,10 @@ pub fn Team.chances(self, milestones: [(Text, Int)], is_exact: Bool) -> List<Tex
   var lines = @heading()
   lines.push("Sprints Date {milestones.map(milestone => milestone.0).join(" ")}")
   for ahead in 1..=Int(@horizon) {
-    odds = milestones.map(milestone => @odds(@past.size, milestone.1, ahead))
+    odds = milestones.map(milestone => @odds(@sprints.size, milestone.1, ahead))
     cells = if is_exact { odds.map(fraction) } else { odds.map(percent) }
-    mark = if @ends_in_freeze(@past.size + ahead) { " freeze" } else { "" }
-    lines.push("{ahead} {@date(@end_of(@past.size + ahead))} {cells.join(" ")}{mark}")
+    mark = if @ends_in_freeze(@sprints.size + ahead) { " freeze" } else { "" }
+    lines.push("{ahead} {@date(@end_of(@sprints.size + ahead))} {cells.join(" ")}{mark}")
   }
 
   lines
@@ -252,7 +252,7 @@ fn Team.totals_line(self, records: [Record], level: Hundredths) -> Text {
   verdicts = records.map(record => {
     then = @after_sprint(record.known)
     ahead = then.promise(record.known, record.items, level) else return "none"
-    then.verdict(record, ahead, @end_of(@past.size))
+    then.verdict(record, ahead, @end_of(@sprints.size))
   })
 
   totals = ["kept", "missed", "not due", "none"].map(kind => verdicts.count(each => each == kind))
@@ -268,7 +268,7 @@ pub fn Team.check(self, records: [Record], levels: [Hundredths]) -> List<Text> {
   lines.append(@calendar_lines())
   lines.push("")
   lines.push("Milestone As of History Items Reached Error {levels.map(level_name).join(" ")}")
-  last_day = @end_of(@past.size)
+  last_day = @end_of(@sprints.size)
   for record in records {
     lines.push(@after_sprint(record.known).replay_line(record, levels, last_day))
   }

@@ -168,13 +168,13 @@ fn replay_row(replay: Replay, levels: [Confidence]) -> List<Text> {
     }
   }
 
-  past = replay.past
+  past_milestone = replay.past_milestone
   facts: List<Text> = [
-    past.milestone.name,
-    "{past.as_of}",
+    past_milestone.milestone.name,
+    "{past_milestone.as_of}",
     "{replay.outlook.history.draws().size}",
-    "{past.milestone.items_left}",
-    past.reached.map(day => "{day}") else "open",
+    "{past_milestone.milestone.items_left}",
+    past_milestone.reached.map(day => "{day}") else "open",
     replay.error()?.to_fixed(2) else "-",
   ]
 

@@ -45,15 +45,16 @@ spec fn counts_in_share(replay: Replay, level: Confidence) -> Bool {
 // What became of a milestone can't get its promise into the share kept, or keep it out.
 pub proof fn counting_ignores_outcome(
   history: History,
-  past: PastMilestone,
-  other_past: PastMilestone,
+  past_milestone: PastMilestone,
+  other_outcome: PastMilestone,
   horizon: Horizon,
   level: Confidence,
 ) {
-  require history.sprints.any(sprint => sprint.ended == past.as_of)
-  require other_past.as_of == past.as_of, other_past.milestone == past.milestone
-  claim if backtest.replay(history, past, horizon) returns one
-      and backtest.replay(history, other_past, horizon) returns other {
+  require history.sprints.any(sprint => sprint.ended == past_milestone.as_of)
+  require other_outcome.as_of == past_milestone.as_of,
+    other_outcome.milestone == past_milestone.milestone
+  claim if backtest.replay(history, past_milestone, horizon) returns one
+      and backtest.replay(history, other_outcome, horizon) returns other {
     counts_in_share(one, level) == counts_in_share(other, level)
   }
 }

@@ -3,9 +3,9 @@ import ./past_milestones
 
 // Every sprint finishes one item, so each forecast is certain of one day for each item.
 fn replays_of(rows: Str) -> List<Replay> {
-  past = daily_history(List.filled(3, sprint(1, 0)))
-  past_milestones.parse("{past_header}{rows}", past)
-    .map(milestone => backtest.replay(past, milestone, 3))
+  sprints = daily_history(List.filled(3, sprint(1, 0)))
+  past_milestones.parse("{past_header}{rows}", sprints)
+    .map(milestone => backtest.replay(sprints, milestone, 3))
 }
 
 test "each forecast is counted under its own verdict" {

@@ -24,7 +24,7 @@ fn words_printed(
 ) -> List<Text> {
   write_file("sprints", team.sprints_file())
   var line = "{command} --horizon {horizon else team.horizon}"
-  if team.past.size == 1 { line.add(" --sprint-days {team.sprint_days}") }
+  if team.sprints.size == 1 { line.add(" --sprint-days {team.sprint_days}") }
   if team.recent is some(most) { line.add(" --recent {most}") }
   for level in levels { line.add(" -c {two_places(level)}") }
   for name, rows in team.calendar.group_by(row => "{row.keeper}") {
@@ -89,11 +89,11 @@ test "check prints what the plain model does" (drawn: Team, rows: PastRows, leve
   team = with_and_without_recent(with_and_without_calendar(drawn))
   var text = "{past_header}", records = List<Record>()
   for i, row in rows {
-    known = 1 + Int(row.sprint) % team.past.size
+    known = 1 + Int(row.sprint) % team.sprints.size
     var reached: Int? = none
     if row.reached is some((sprints, offset)) {
       day = team.end_of(known + sprints) + offset
-      if team.end_of(known) < day <= team.end_of(team.past.size) { reached = day }
+      if team.end_of(known) < day <= team.end_of(team.sprints.size) { reached = day }
     }
 
     reached_cell = reached.map(day => team.date(day)) else ""

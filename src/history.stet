@@ -86,13 +86,8 @@ pub fn History.future_end(self, ahead: Int) -> Date {
     if is_sprints_after(date, @last_end(), ahead, self) { succeeds and result == date }
   }
 
-  @future_end_by(@calendar, ahead)
-}
-
-// The same day as it would be by another calendar's breaks.
-pub fn History.future_end_by(self, calendar: Calendar, ahead: Int) -> Date {
   days = ahead.checked_mul(@sprint_days) else fail BeyondYear9999 {}
-  calendar.plus_work_days(@last_end(), days) else fail BeyondYear9999 {}
+  @calendar.plus_work_days(@last_end(), days) else fail BeyondYear9999 {}
 }
 
 // True if the future sprint that's `ahead` has its last day inside a freeze.

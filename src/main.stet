@@ -5,12 +5,13 @@ import system
 import tasks
 import ./backlog
 import ./backtest
-import ./calendar { Calendar }
+import ./calendar
 import ./chance { Confidence }
 import ./forecast
 import ./history { BeyondYear9999, History, Recent, SprintDays }
+import ./horizon_limit
 import ./odds { Horizon }
-import ./past_milestones { PastMilestone }
+import ./past_milestones
 import ./report
 import ./sheet { Invalid }
 
@@ -59,19 +60,7 @@ fn load_history(file: cli.File, options: Options) -> History {
   claim if succeeds { result.recent == options.recent }
 
   listed = calendar.combine(options.calendar.map(named => load(named, calendar.parse)))
-  history = load(file, text => history.parse(text, options.sprint_days, listed, options.recent))
-
-  // A horizon with no date is refused before the long work. In `check`, a break counts only against
-  // the forecasts that knew of it, which is left to `load_past`.
-  known = if options.command is :check(_, _, _) { Calendar.empty() } else { listed }
-  _ = history.future_end_by(known, options.horizon)
-  history
-}
-
-fn load_past(file: cli.File, history: History, horizon: Horizon) -> List<PastMilestone> {
-  milestones = load(file, text => past_milestones.parse(text, history))
-  for milestone in milestones { _ = history.as_of(milestone.as_of)?.future_end(horizon) }
-  milestones
+  load(file, text => history.parse(text, options.sprint_days, listed, options.recent))
 }
 
 fn run(options: Options) -> Text {
@@ -88,19 +77,23 @@ fn run(options: Options) -> Text {
   match options.command {
     :forecast(sprints_file, backlog_file, levels) => {
       history = load_history(sprints_file, options)
+      horizon_limit.enforce_for_forecast(history, options.horizon)
       milestones = load(backlog_file, backlog.parse)
       forecasts = forecast.until_promised(history, milestones, levels.in_order(), options.horizon)
       report.dates(history, forecasts, levels.in_order(), options.horizon)
     }
     :chances(sprints_file, backlog_file, notation) => {
       history = load_history(sprints_file, options)
-      forecasts =
-        forecast.for_milestones(history, load(backlog_file, backlog.parse), options.horizon)
+      horizon_limit.enforce_for_forecast(history, options.horizon)
+      milestones = load(backlog_file, backlog.parse)
+      forecasts = forecast.for_milestones(history, milestones, options.horizon)
       report.chance_table(history, forecasts, options.horizon, notation.exact)
     }
     :check(sprints_file, past_file, levels) => {
       history = load_history(sprints_file, options)
-      milestones = load_past(past_file, history, options.horizon)
+      horizon_limit.enforce_without_breaks(history, options.horizon)
+      milestones = load(past_file, text => past_milestones.parse(text, history))
+      horizon_limit.enforce_for_replays(history, milestones, options.horizon)
       replays = milestones.map(milestone => backtest.replay(history, milestone, options.horizon))
       report.scorecard(history, replays, levels.in_order(), options.horizon)
     }

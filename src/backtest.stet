@@ -2,6 +2,7 @@
 part backtest_proofs
 
 import time { Date, epoch_day }
+import ./alike_histories
 import ./calendar { Period, work_days }
 import ./chance { Confidence }
 import ./forecast { Forecast, FutureSprint, draws_of, is_earliest, is_sure_by }

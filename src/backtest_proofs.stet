@@ -53,7 +53,7 @@ pub proof fn promise_ignores_later_periods(
 }
 
 proof fn alike_replays_promise_alike(one: Replay, other: Replay, level: Confidence) {
-  require forecast.are_alike(one.outlook.history, other.outlook.history)
+  require alike_histories.are_alike(one.outlook.history, other.outlook.history)
   require draws_of(one.outlook.history) == draws_of(other.outlook.history)
   require one.past_milestone == other.past_milestone,
     one.outlook.chances.size == other.outlook.chances.size
@@ -64,11 +64,11 @@ proof fn alike_replays_promise_alike(one: Replay, other: Replay, level: Confiden
   prove every ahead: Int {
     is_sure_by(one.outlook, ahead, level) == is_sure_by(other.outlook, ahead, level)
   } by {
-    forecast.alike_sprints_freeze_alike(one.outlook.history, other.outlook.history, ahead)
+    alike_histories.alike_sprints_freeze_alike(one.outlook.history, other.outlook.history, ahead)
   }
 
   if one.judge(level) returns some(made) {
-    forecast.alike_sprints_end_alike(
+    alike_histories.alike_sprints_end_alike(
       one.outlook.history, other.outlook.history, one.past_milestone.as_of, made.ahead,
     )
     prove one.outlook.history.future_end(made.ahead) returns date and date == made.date

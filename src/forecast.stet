@@ -1,8 +1,10 @@
 // Puts the history and the backlog together.
+part forecast_proofs
+
 import big { Nat, power }
-import time { Date, epoch_day }
+import time { Date }
+import ./alike_histories
 import ./backlog { Milestone }
-import ./calendar
 import ./chance { Chance, Confidence }
 import ./history { History, Recent, is_frozen, is_sprints_after }
 import ./odds { Horizon, futures_reaching }
@@ -211,94 +213,4 @@ pub spec fn is_true_of(future: FutureSprint, outlook: Forecast) -> Bool {
     and future.chance.favorable.value()
       == favorable_futures(history, outlook.milestone.items_left, future.ahead)
     and future.chance.possible.value() == possible_futures(history, future.ahead)
-}
-
-// A longer horizon never changes a promise that a shorter one made, or its chance.
-pub proof fn longer_horizon_keeps_promise(shorter: Forecast, longer: Forecast, level: Confidence) {
-  require shorter.history == longer.history, shorter.milestone == longer.milestone
-  require shorter.chances.size <= longer.chances.size
-  claim if shorter.promise(level) returns some(made) {
-    longer.promise(level) returns some(kept)
-      and kept.ahead == made.ahead
-      and kept.date == made.date
-      and kept.chance.favorable.value() == made.chance.favorable.value()
-      and kept.chance.possible.value() == made.chance.possible.value()
-  }
-}
-
-// Freezes can't make more work likelier.
-pub proof fn more_work_is_never_likelier(history: History, less: Int, more: Int, ahead: Int) {
-  require less <= more
-  claim favorable_futures(history, more, ahead) <= favorable_futures(history, less, ahead)
-
-  odds.more_work_is_never_likelier(draws_of(history), less, more, last_unfrozen(history, ahead))
-}
-
-// Nor can they make a sprint's chance lower than the one before.
-pub proof fn more_time_is_never_worse(history: History, left: Int, ahead: Int) {
-  require ahead >= 0
-  claim favorable_futures(history, left, ahead) * possible_futures(history, ahead + 1)
-    <= favorable_futures(history, left, ahead + 1) * possible_futures(history, ahead)
-
-  odds.later_is_never_worse(draws_of(history), left, last_unfrozen(history, ahead), ahead + 1)
-}
-
-// However fast the team once was, a sprint from before the recent ones changes no chance.
-pub proof fn older_sprints_have_no_say(
-  one: History,
-  other: History,
-  limit: Recent,
-  left: Int,
-  ahead: Int,
-) {
-  require one.recent == limit, other.recent == limit
-  require one.sprints.last_items(limit) == other.sprints.last_items(limit)
-  require one.sprint_days == other.sprint_days, one.calendar == other.calendar
-  claim favorable_futures(one, left, ahead) == favorable_futures(other, left, ahead)
-  claim possible_futures(one, ahead) == possible_futures(other, ahead)
-
-  alike_sprints_freeze_alike(one, other, ahead)
-}
-
-// True if two histories go on from the same day with sprints of the same length, and their
-// calendars differ only in how they list the same days.
-pub spec fn are_alike(one: History, other: History) -> Bool {
-  one.sprints[one.sprints.size - 1].ended == other.sprints[other.sprints.size - 1].ended
-    and one.sprint_days == other.sprint_days
-    and calendar.cover_same_days(one.calendar, other.calendar)
-}
-
-pub proof fn alike_sprints_end_alike(one: History, other: History, start: Date, ahead: Int) {
-  require are_alike(one, other)
-  claim every date: Date {
-    is_sprints_after(date, start, ahead, one) == is_sprints_after(date, start, ahead, other)
-  } by {
-    calendar.same_days_count_alike(one.calendar, other.calendar, epoch_day(start), epoch_day(date))
-  }
-}
-
-proof fn alike_sprint_is_frozen(one: History, other: History, ahead: Int) {
-  require are_alike(one, other)
-  claim if is_frozen(one, ahead) { is_frozen(other, ahead) }
-
-  last_end = one.sprints[one.sprints.size - 1].ended
-  alike_sprints_end_alike(one, other, last_end, ahead)
-  prove every date: Date {
-    if is_sprints_after(date, last_end, ahead, one)
-        and calendar.is_inside(one.calendar, :freeze, epoch_day(date)) {
-      is_sprints_after(date, last_end, ahead, other)
-        and calendar.is_inside(other.calendar, :freeze, epoch_day(date))
-    }
-  }
-}
-
-pub proof fn alike_sprints_freeze_alike(one: History, other: History, ahead: Int) {
-  require are_alike(one, other)
-  claim last_unfrozen(one, ahead) == last_unfrozen(other, ahead)
-  decreases ahead
-
-  // If this sprint is frozen in either history, then it's frozen in both.
-  alike_sprint_is_frozen(one, other, ahead)
-  alike_sprint_is_frozen(other, one, ahead)
-  if ahead > 0 { alike_sprints_freeze_alike(one, other, ahead - 1) }
 }

@@ -2,7 +2,7 @@
 // two are alike, their future sprints end on the same days, and in the same freezes.
 import time { Date, epoch_day }
 import ./calendar
-import ./forecast { last_unfrozen }
+import ./freezes { last_unfrozen }
 import ./history { History, is_frozen, is_sprints_after }
 
 // True if two histories go on from the same day with sprints of the same length, and their

@@ -46,55 +46,6 @@ pub fn for_milestones(
   forecasts
 }
 
-// This is far more than a guess's rounding errors, as a share of the risk.
-const rounding_margin = 1e-9
-
-// Like `for_milestones`, but stops short of the horizon if every promise can be made sooner.
-pub fn until_promised(
-  history: History,
-  milestones: [Milestone],
-  levels: [Confidence],
-  horizon: Horizon,
-) -> List<Forecast> {
-  require milestones.size > 0, levels.size > 0
-  claim result.size == milestones.size
-  claim every i, milestone in milestones {
-    result[i].milestone == milestone
-      and result[i].history == history
-      and every level in levels { goes_far_enough(result[i], level, horizon) }
-  }
-
-  farthest =
-    milestones.map(milestone => milestone.items_left).max() else panic("there's a milestone")
-  surest = levels.max() else panic("there's a level")
-
-  // Floats can't tell a chance that equals the level from one that's just below. So this first
-  // supposes that it's equal, and then that it isn't.
-  for margin in [rounding_margin, -rounding_margin] {
-    risk = chance.accepted_risk(surest) * (1.0 + margin)
-    var needed = odds.guess_sprints(history.draws(), farthest, risk, horizon)
-    while needed < horizon and history.ends_in_freeze(needed) { needed += 1 }
-    if needed == horizon { break }
-
-    forecasts = for_milestones(history, milestones, needed)
-    if forecasts.all(outlook => outlook.promises_all(levels)) { return forecasts }
-  }
-
-  for_milestones(history, milestones, horizon)
-}
-
-fn Forecast.promises_all(self, levels: [Confidence]) -> Bool {
-  claim result == every level in levels { is_sure_by(self, @chances.size, level) }
-
-  levels.all(level => @chances[@chances.size - 1].reaches(level))
-}
-
-// True if the forecast runs to the horizon, or to an earlier sprint that reaches the level.
-pub spec fn goes_far_enough(outlook: Forecast, level: Confidence, horizon: Int) -> Bool {
-  sprints = outlook.chances.size
-  sprints == horizon or (sprints < horizon and is_sure_by(outlook, sprints, level))
-}
-
 pub fn Forecast.sprint(self, ahead: Int) -> FutureSprint {
   require 1 <= ahead <= @chances.size
   claim if succeeds { result.ahead == ahead and is_true_of(result, self) }

@@ -7,6 +7,7 @@ import ./backlog
 import ./backtest
 import ./calendar
 import ./chance { Confidence }
+import ./early_stop
 import ./forecast
 import ./history { BeyondYear9999, History, Recent, SprintDays }
 import ./horizon_limit
@@ -79,7 +80,7 @@ fn run(options: Options) -> Text {
       history = load_history(sprints_file, options)
       horizon_limit.enforce_for_forecast(history, options.horizon)
       milestones = load(backlog_file, backlog.parse)
-      forecasts = forecast.until_promised(history, milestones, levels.in_order(), options.horizon)
+      forecasts = early_stop.until_promised(history, milestones, levels.in_order(), options.horizon)
       report.dates(history, forecasts, levels.in_order(), options.horizon)
     }
     :chances(sprints_file, backlog_file, notation) => {

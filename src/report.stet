@@ -3,7 +3,8 @@ import unicode { Align, format_table }
 import ./backtest { JudgedPromise, Replay }
 import ./calendar { Calendar }
 import ./chance { Confidence }
-import ./forecast { Forecast, goes_far_enough }
+import ./early_stop { goes_far_enough }
+import ./forecast { Forecast }
 import ./history { History, is_frozen }
 import ./odds { Horizon }
 import ./score

@@ -3,12 +3,12 @@
 import time { Date, epoch_day }
 import ./calendar
 import ./freezes { last_unfrozen }
-import ./history { History, is_frozen, is_sprints_after }
+import ./history { History, is_frozen, is_sprints_after, last_listed_end }
 
 // True if two histories go on from the same day with sprints of the same length, and their
 // calendars differ only in how they list the same days.
 pub spec fn are_alike(one: History, other: History) -> Bool {
-  one.sprints[one.sprints.size - 1].ended == other.sprints[other.sprints.size - 1].ended
+  last_listed_end(one) == last_listed_end(other)
     and one.sprint_days == other.sprint_days
     and calendar.cover_same_days(one.calendar, other.calendar)
 }
@@ -26,7 +26,7 @@ proof fn alike_sprint_is_frozen(one: History, other: History, ahead: Int) {
   require are_alike(one, other)
   claim if is_frozen(one, ahead) { is_frozen(other, ahead) }
 
-  last_end = one.sprints[one.sprints.size - 1].ended
+  last_end = last_listed_end(one)
   alike_sprints_end_alike(one, other, last_end, ahead)
   prove every date: Date {
     if is_sprints_after(date, last_end, ahead, one)

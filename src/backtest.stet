@@ -6,7 +6,7 @@ import ./alike_histories
 import ./calendar { Period, work_days }
 import ./chance { Confidence }
 import ./forecast { Forecast, FutureSprint, draws_of, is_earliest, is_sure_by }
-import ./history { History, is_sprints_after }
+import ./history { History, is_sprints_after, last_listed_end }
 import ./odds { Horizon }
 import ./past_milestones { PastMilestone }
 
@@ -18,7 +18,7 @@ pub type Replay {
   pub readonly last_recorded: Date,
 }
   claim @outlook.milestone == @past_milestone.milestone
-  claim @outlook.history.sprints[@outlook.history.sprints.size - 1].ended == @past_milestone.as_of
+  claim last_listed_end(@outlook.history) == @past_milestone.as_of
 
 pub table Verdict | label: Str {
   kept            | "kept"

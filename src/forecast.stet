@@ -7,7 +7,7 @@ import ./alike_histories
 import ./backlog { Milestone }
 import ./chance { Chance, Confidence }
 import ./freezes { last_unfrozen }
-import ./history { History, Recent, is_sprints_after }
+import ./history { History, Recent, is_sprints_after, last_listed_end }
 import ./odds { Horizon, futures_reaching }
 import ./promise { promised_sprint }
 

@@ -43,8 +43,7 @@ pub spec fn is_earliest(outlook: Forecast, ahead: Int, level: Confidence) -> Boo
 // True if the date and the chance both belong to the sprint that's `future.ahead`.
 pub spec fn is_true_of(future: FutureSprint, outlook: Forecast) -> Bool {
   history = outlook.history
-  last_end = history.sprints[history.sprints.size - 1].ended
-  is_sprints_after(future.date, last_end, future.ahead, history)
+  is_sprints_after(future.date, last_listed_end(history), future.ahead, history)
     and future.chance.favorable.value()
       == favorable_futures(history, outlook.milestone.items_left, future.ahead)
     and future.chance.possible.value() == possible_futures(history, future.ahead)

@@ -56,6 +56,12 @@ pub fn History.last_end(self) -> Date {
   @sprints[@sprints.size - 1].ended
 }
 
+// What `last_end` should return. Spec functions use this in its place, so that a slip in that code
+// can't change them too.
+pub spec fn last_listed_end(history: History) -> Date {
+  history.sprints[history.sprints.size - 1].ended
+}
+
 // The history as it stood at the end of `day`, or none if no sprint had ended.
 pub fn History.as_of(self, day: Date) -> History? {
   claim (result is none) == every sprint in @sprints { day < sprint.ended }
@@ -92,9 +98,8 @@ pub fn History.future_end(self, ahead: Int) -> Date {
 
 // True if the future sprint that's `ahead` has its last day inside a freeze.
 pub spec fn is_frozen(history: History, ahead: Int) -> Bool {
-  last_end = history.sprints[history.sprints.size - 1].ended
   any date: Date {
-    is_sprints_after(date, last_end, ahead, history)
+    is_sprints_after(date, last_listed_end(history), ahead, history)
       and is_inside(history.calendar, :freeze, epoch_day(date))
   }
 }

@@ -55,6 +55,7 @@ fn guess_last_promise(
   horizon: Horizon,
   close_call: CloseCall,
 ) -> Horizon {
+  require milestones.size > 0, levels.size > 0
   claim result <= horizon
 
   farthest =

@@ -186,7 +186,8 @@ pub fn Team.forecast(self, milestones: [(Text, Int)], levels: [Hundredths]) -> L
   for (name, items) in milestones {
     for level in levels {
       answer = if @promise(@sprints.size, items, level) is some(ahead) {
-        "{ahead} {@date(@end_of(@sprints.size + ahead))} {percent(@odds(@sprints.size, items, ahead))}"
+        date = @date(@end_of(@sprints.size + ahead))
+        "{ahead} {date} {percent(@odds(@sprints.size, items, ahead))}"
       } else {
         "- no promise {percent(@odds(@sprints.size, items, @horizon))} at the horizon"
       }

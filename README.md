@@ -1,45 +1,23 @@
 # odds
 
-Turns past sprint results into exact finishing odds for a growing backlog, and checks how its
-earlier forecasts would have fared. Nothing is simulated, so a rerun gives the same answer.
+`odds` is a command that tells a delivery coach when a team is likely to reach its milestones. You
+give it the backlog, and how many items the team finished and added in each past sprint. It prints
+the dates that you can promise, and the chance of meeting each. It can also check how its earlier
+forecasts would have fared.
 
-Each future sprint repeats one past sprint, and all are equally likely. That sprint's finished items
-come off the backlog, and its added items go on **ahead of every open milestone**.
+It supposes that each future sprint repeats one past sprint, and that all are equally likely. That
+sprint's finished items come off the backlog, and its added items go on **ahead of every open
+milestone**. It counts every possible future and simulates nothing, so the chances are exact, and a
+rerun gives the same answer.
 
-Build it with `stet release -o out/odds`.
+The chances, dates and promises are proved to follow these rules. Reading the files and laying out
+the reports are only tested. "What's proved, and what's tested" has the details.
 
-## The files
-They're CSV in UTF-8, with dates such as 2026-07-31. Other columns are ignored. examples/ has one of
-each.
+## Your first forecast
+Run these two commands in the project's top folder. The first builds the program, and the second
+makes a forecast for the sample team in examples/.
 
-| File | Columns | One row for each |
-|-|-|-|
-| Sprints | `ended,finished,added` | past sprint, oldest first: its last day, and how many items it finished and added |
-| Backlog | `item,milestone` | item still to do, in order. A milestone needs every item down to the last one that names it. Leave it blank on the others, if you like |
-| Past | `milestone,as_of,items_left,reached` | forecast to check: a sprint's last day, how many items the milestone needed **as counted then**, and the day it was reached |
-| Calendar (optional) | `kind,from,to,announced` | `break` or `freeze`, in any order: its first and last days, and the day that the team learned of it, or blank for its first day. They may overlap |
-
-List the past milestones that are still open too, with `reached` blank, or the score will flatter.
-When one is reached, fill in that day on all of its rows.
-
-**Write out ditto marks.** In CSV, two bare `"` in a column quote everything between them, which
-would lose rows. So in any file and any column, a cell is refused if it holds a line break, and has
-the file's separator at one end, and the separator or a line break at the other. The message names
-the line where its row starts.
-
-**Don't join two exports.** In any file, a later row is refused if it has all of that file's
-required headings among its cells, in whichever columns.
-
-**Names and headings are compared by how they read.** Case, the spacing between words and invisible
-characters don't matter, and the characters on each of these lines count as the same:
-- `-`, the hyphens and dashes U+2010 to U+2015, and the minus sign U+2212
-- `'`, `‘` and `’`
-- `"`, `“` and `”`
-- `i`, `I`, `ı` and `İ`
-
-A backlog's milestone is printed as its last item spells it.
-
-## Dates to promise
+    $ stet release -o out/odds
     $ out/odds forecast examples/sprints.csv examples/backlog.csv
     History: 12 sprints of 14 days, to 2027-01-01
     Horizon: 26 sprints, to 2027-12-31
@@ -55,15 +33,26 @@ A backlog's milestone is printed as its last item spells it.
     (whole backlog)     24         85%       10  2027-05-21  90.69%
     (whole backlog)     24         95%       12  2027-06-18  96.93%
 
-Each date ends the earliest sprint that reaches the level. If none does, the row says `no promise`.
+The second row says that Staff pilot needs 8 more items. To be at least 85% sure, promise it for
+2027-02-26, which is 4 sprints away. The chance of reaching it by then is 89.06%.
+
+Each date ends the earliest sprint that reaches the confidence level. The *horizon* is how far ahead
+the command looks, and if no sprint within it reaches the level, the row says `no promise`. If the
+last item names no milestone, the end of the backlog is shown as `(whole backlog)`.
+
+To forecast for your own team, copy those two files and put in your own rows, as "The files"
+describes. You can also give these options:
 
 - `-c 70 -c 99.5` chooses other confidence levels, here and in `check`.
 - `--horizon 52` looks that many sprints ahead, in any command.
 - `--recent 6` draws from only the last 6 sprints, in any command. See "Recent sprints only".
+- `--calendar FILE` allows for holidays and change freezes. See "Breaks and freezes".
 - `--sprint-days 14` gives a sprint's length, which is only needed if the history has one sprint.
 - `--memory 4096` lets the work use about that many megabytes, in place of 1,024.
 
 ## Chances by sprint
+`chances` shows how likely each milestone is to be reached by the end of each sprint:
+
     $ out/odds chances examples/sprints.csv examples/backlog.csv --horizon 4
     History: 12 sprints of 14 days, to 2027-01-01
     Horizon: 4 sprints, to 2027-02-26
@@ -77,6 +66,8 @@ Each date ends the earliest sprint that reaches the level. If none does, the row
 Percentages are rounded down. `--exact` prints fractions, such as 19/36.
 
 ## Checking past forecasts
+`check` shows what would have been promised for past milestones, and whether it came true:
+
     $ out/odds check examples/sprints.csv examples/past.csv -c 50 -c 85
     History: 12 sprints of 14 days, to 2027-01-01
     Horizon: 26 sprints from each forecast
@@ -173,13 +164,52 @@ before, or 0 if it's the first.
 announced by its `as_of`, so a break that was announced later doesn't excuse a missed promise. But
 a team knows how long its sprints are, so such a break may still help to give that length.
 
+## The files
+The files are CSV in UTF-8, with dates such as 2026-07-31. Each needs the columns below, and any
+others are ignored. There's a sample of each in examples/.
+
+| File | Columns | One row for each |
+|-|-|-|
+| Sprints | `ended,finished,added` | past sprint, oldest first: its last day, and how many items it finished and added |
+| Backlog | `item,milestone` | item still to do, in order. A milestone needs every item down to the last one that names it. Leave it blank on the others, if you like |
+| Past | `milestone,as_of,items_left,reached` | forecast to check: a sprint's last day, how many items the milestone needed **as counted then**, and the day it was reached |
+| Calendar (optional) | `kind,from,to,announced` | `break` or `freeze`, in any order: its first and last days, and the day that the team learned of it, or blank for its first day. They may overlap |
+
+List the past milestones that are still open too, with `reached` blank, or the score will flatter.
+When one is reached, fill in that day on all of its rows.
+
+**Write out ditto marks.** In CSV, two bare `"` in a column quote everything between them, which
+would lose rows. So in any file and any column, a cell is refused if it holds a line break, and has
+the file's separator at one end, and the separator or a line break at the other. The message names
+the line where its row starts.
+
+**Don't join two exports.** In any file, a later row is refused if it has all of that file's
+required headings among its cells, in whichever columns.
+
+**Names and headings are compared by how they read.** Case, the spacing between words and invisible
+characters don't matter, and the characters on each of these lines count as the same:
+- `-`, the hyphens and dashes U+2010 to U+2015, and the minus sign U+2212
+- `'`, `‘` and `’`
+- `"`, `“` and `”`
+- `i`, `I`, `ı` and `İ`
+
+A backlog's milestone is printed as its last item spells it.
+
 ## Limits to know about
 - **List the sprints that have ended, up to the latest, and no planned ones.** Today's date plays no
   part, so neither mistake gets a warning. A stale history can promise a day that has passed, and
   leaves promises `not due`. Planned sprints are drawn like real ones, even if they're all zeros,
   and make promises due too soon.
 - **Sprint ends must be evenly spaced, not counting breaks,** and none may be inside a break, or the
-  file is refused. If a holiday moved just one end, enter the usual day, in `as_of` too.
+  file is refused. If a holiday moved just one end, enter the usual day, in `as_of` too. If a
+  milestone was reached at that sprint's end, `reached` takes the usual day as well.
+- **A cell names one milestone,** so an item with `Pilot, Launch` counts towards neither.
+- **Every row of the backlog that isn't blank is an item,** even a footer or a second paste.
+- **A confidence level is a percentage,** so `-c 0.85` means 0.85%, and not 85%.
+- **A freeze that was called off, or learned of after it began, can't be recorded as such.** If you
+  delete one that was called off, `check` gains hindsight, and if you keep it, later forecasts still
+  avoid it. An `announced` after the first day is refused, and entering the first day in its place
+  gives hindsight to any forecast in between.
 - **Added items go ahead of every open milestone,** and those added in its last sprint hold it up.
   If your team puts new work at the bottom, its early milestones' dates will be too late. The
   sample's Staff pilot takes 4 sprints at 85%, and would take 2.
@@ -189,6 +219,10 @@ a team knows how long its sprints are, so such a break may still help to give th
 - **An open milestone counts in *Mean error* with its error so far,** so that the overdue ones
   aren't hidden. But a recent one can lower the mean: the sample's is 0.49 with Staff pilot, and
   0.65 without. A forecast with no known outcome yet is left out.
+- **A short horizon flatters *Error*,** since the sprints beyond it aren't scored. Compare errors
+  only at the same horizon.
+- **The totals count rows,** so a milestone that's listed often weighs more in *Share kept* and
+  *Mean error*.
 - **Ditto marks are known only by the cell that they make.** A real note of that shape is refused
   too, so change its first or last character. Marks that make another shape can still lose rows with
   no warning, as when a space follows the first mark in the last column, or two rows hold nothing
@@ -204,8 +238,9 @@ a team knows how long its sprints are, so such a break may still help to give th
   "Size and exit codes".
 
 ## What's proved, and what's tested
-The proofs start at a file's cells, and stop at a table's cells. Between the two, these are proved
-for every input on which the command finishes:
+A rule that's proved has been shown by the compiler to hold for every input on which the command
+finishes. One that's only tested has been tried on some inputs. The proofs start at a file's cells,
+and stop at a report's cells. Between the two, these rules are proved:
 - **Items.** A milestone's count runs to the last item that names it. No named milestone is left out
   or listed twice, they come nearest first, and the last needs the whole backlog.
 - **Calendar.** Each row is one break or freeze, with that row's days, and there are no others. Combining
@@ -247,22 +282,23 @@ for every input on which the command finishes:
 The compiler also checks that making a report reads no clock, random number or environment variable.
 
 These are only tested:
-- Splitting a file into rows and cells, finding each column by its heading, and reading a number or
-  a date from a cell.
-- Which spellings count as one name, which cells count as blank, and noticing repeated headings and
-  ditto marks.
-- That a valid file is accepted. The proofs cover only the files that are.
-- That a report uses the files and options that you gave, such as the calendars, the horizon and the
-  levels, and prints every row that was worked out, with the levels in order.
-- That splitting a calendar among files changes no report, and that `forecast` counts no further than
-  its last promise.
-- Refusing a bad option, or a horizon that runs past the year 9999, before the work starts.
-- The values of *Error* and *Mean error*. All that's proved is that there's one error to average for
-  each forecast with a known outcome.
-- The fractions of `--exact`, how a level is written, and the columns of `check` up to *Error*.
-- The lines above the tables, the layout, and the labels: which milestone or level stands over a
-  column, or beside a row of totals.
-- The exit codes and `--memory`.
+- A file is split into the right rows and cells, each column is found by its heading, and numbers
+  and dates are read correctly.
+- Spellings that read alike count as one name, and a cell that looks blank is blank. Repeated
+  headings and ditto marks are noticed.
+- A valid file is accepted. The proofs cover only the files that are.
+- A report uses the files and options that you gave, such as the calendars, the horizon and the
+  levels. It prints every row that was worked out, with the levels in order.
+- Splitting a calendar among files changes no report, and `forecast` counts no further than its last
+  promise.
+- A bad option, or a horizon that runs past the year 9999, is refused before the work starts.
+- *Error* and *Mean error* have the right values. All that's proved is that there's one error to
+  average for each forecast with a known outcome.
+- The fractions of `--exact`, the levels, and the columns of `check` up to *Error* are written
+  correctly.
+- The lines above the tables and the layout are right, and the right milestone or level stands over
+  each column, and beside each row of totals.
+- The exit codes and `--memory` work as the next section says.
 
 The tests compare all three reports, on generated files with and without breaks, freezes and
 `--recent`, with a slow model that lists every future and walks the calendar a day at a time. That
@@ -297,4 +333,12 @@ its message then follows a trace of where it stopped. Nothing limits the time.
 | 0 | A report was printed, even if it has no promise |
 | 2 | An option or a file is bad, or there isn't enough memory. Nothing goes to standard output |
 | 3 | The report couldn't be written |
+| 101 | `--help` couldn't be written, as on a full disk |
+| 102 | Memory ran out under a very small process limit, and the usual message wasn't printed |
 | 141 | The program that was reading the output went away, as `head` does |
+
+## Working on the code
+Start at src/main.stet, which reads the files and runs each command. Each module's own tests are
+beside it, and those of the whole command are in src/end_to_end/, with a file for each subject.
+NOTES.md has the rules that a change has to keep. To check a change, run `stet prove --thorough` and
+then `stet test --thorough --scripts`.
